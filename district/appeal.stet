@@ -1,0 +1,42 @@
+// How public works change the appeal of the places around them, and what that does to rents.
+
+// A place on the caller's map, in meters.
+pub data Point { x: i32, y: i32 }
+
+// What something does for the appeal of its surroundings.
+pub data Influence {
+  // The percentage that it adds to rents on its own spot. A nuisance has a negative one.
+  lift: i16,
+  // The distance in meters at which the lift has faded to nothing.
+  reach: u16,
+}
+
+// A public work, such as a promenade or a freight road. A long one is several works in a row.
+pub data Work {
+  at: Point,
+  influence: Influence,
+  // The quarter in which it opens. If that has passed, it opens in the next one.
+  opens: u32,
+}
+
+// Returns the percentage that a work adds to rents at a place.
+pub fn Work.lift_at(self, place: Point) -> Int {
+  claim min(@influence.lift, 0) <= result <= max(@influence.lift, 0)
+
+  reach = Int(@influence.reach)
+  east = (Int(place.x) - @at.x).abs()
+  north = (Int(place.y) - @at.y).abs()
+
+  // This also keeps the squares below from overflowing.
+  if east >= reach or north >= reach { return 0 }
+  distance = (east * east + north * north).isqrt()
+  if distance >= reach { return 0 }
+  @influence.lift * (reach - distance) / reach
+}
+
+// Returns what the market would pay for a unit. No nuisance makes an owner pay the tenant.
+pub fn market_rent(base_rent: u32, appeal: Int) -> Int {
+  claim result >= 0
+
+  Int(i128(base_rent) * max(100 + appeal, 0) / 100)
+}

@@ -1,0 +1,28 @@
+// Parcels, the buildings on them and the rents that their owners ask.
+
+import ./appeal { Point, market_rent }
+
+// A parcel's position in the list that the district was made from.
+pub type ParcelId = Size
+
+pub type Use = homes | workspace
+
+// A building's units are all alike.
+pub data Building {
+  use: Use,
+  units: u16,
+  // The rent of one unit for a quarter, at an appeal of zero.
+  base_rent: u32,
+}
+
+pub data Parcel { at: Point, has_water_access: Bool, building: Building }
+
+// A parcel as it is now.
+pub data Site { at: Point, has_water_access: Bool, building: Building, appeal: Int = 0 }
+
+pub fn Site.new(parcel: Parcel) -> Site {
+  Site { at: parcel.at, has_water_access: parcel.has_water_access, building: parcel.building }
+}
+
+// Returns the rent of a lease that's signed or renewed now.
+pub fn Site.asking_rent(self) -> Int { market_rent(@building.base_rent, @appeal) }
