@@ -1,0 +1,2 @@
+#include "lib/waterfront_rt.c"
+#include "lib/waterfront_try.c"

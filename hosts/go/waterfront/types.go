@@ -1,0 +1,111 @@
+package waterfront
+
+// #include "lib/waterfront.h"
+import "C"
+
+import "fmt"
+
+// A ParcelID is a parcel's position in the list that was given to New.
+type ParcelID int
+
+// A Point is a place on the caller's map, in meters.
+type Point struct{ X, Y int32 }
+
+func (p Point) toC() C.waterfront_Point {
+	return C.waterfront_Point{x: C.int32_t(p.X), y: C.int32_t(p.Y)}
+}
+
+// A Use says who a building is for.
+type Use uint8
+
+const (
+	Homes     Use = C.waterfront_Use_homes
+	Workspace Use = C.waterfront_Use_workspace
+)
+
+// The library would refuse another number too, but by stopping, which loses the district.
+func (u Use) check() error {
+	if u != Homes && u != Workspace {
+		return fmt.Errorf("%w: Use(%d)", ErrUnknownConstant, u)
+	}
+	return nil
+}
+
+// A Building has units that are all alike. An empty lot is one with no units.
+type Building struct {
+	Use      Use
+	Units    uint16
+	BaseRent uint32 // of one unit for a quarter, at an appeal of zero
+}
+
+func (b Building) toC() C.waterfront_Building {
+	return C.waterfront_Building{
+		use:       C.waterfront_Use(b.Use),
+		units:     C.uint16_t(b.Units),
+		base_rent: C.uint32_t(b.BaseRent),
+	}
+}
+
+// A Parcel is a piece of land with one building.
+type Parcel struct {
+	At             Point
+	HasWaterAccess bool
+	Building       Building
+}
+
+func (p Parcel) toC() C.waterfront_Parcel {
+	return C.waterfront_Parcel{
+		at:               p.At.toC(),
+		has_water_access: C.bool(p.HasWaterAccess),
+		building:         p.Building.toC(),
+	}
+}
+
+// An Influence is what something does for the appeal of its surroundings.
+type Influence struct {
+	Lift  int16  // the percentage that it adds to rents on its own spot; negative for a nuisance
+	Reach uint16 // the distance in meters at which the lift has faded to nothing
+}
+
+func (i Influence) toC() C.waterfront_Influence {
+	return C.waterfront_Influence{lift: C.int16_t(i.Lift), reach: C.uint16_t(i.Reach)}
+}
+
+// A Work is a public work, such as a promenade. A long one is several works in a row.
+type Work struct {
+	At        Point
+	Influence Influence
+	Opens     uint32 // the quarter in which it opens, or the next one if that has passed
+}
+
+func (w Work) toC() C.waterfront_Work {
+	return C.waterfront_Work{at: w.At.toC(), influence: w.Influence.toC(), opens: C.uint32_t(w.Opens)}
+}
+
+// A ParcelReport is a parcel's state.
+type ParcelReport struct {
+	Use        Use
+	Units      int
+	Appeal     int64 // the percentage that nearby works add to the base rent
+	AskingRent int64 // the rent of a lease that's signed or renewed now
+}
+
+func parcelReportFromC(p *C.waterfront_ParcelReport) ParcelReport {
+	return ParcelReport{
+		Use:        Use(p.use),
+		Units:      int(p.units),
+		Appeal:     int64(p.appeal),
+		AskingRent: int64(p.asking_rent),
+	}
+}
+
+// A Summary is the state of the district at the end of a quarter.
+type Summary struct {
+	Quarter int
+}
+
+func summaryFromC(s *C.waterfront_Summary) Summary {
+	return Summary{
+		Quarter: int(s.quarter),
+	}
+}
