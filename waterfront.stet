@@ -1,18 +1,34 @@
 // Advances a redeveloping harbor district a quarter at a time, and records who has to move and why.
 
+part district/promises
+
 import ./district/appeal { Work }
-import ./district/parcels { Parcel, Site, Use }
+import ./district/parcels { Parcel, ParcelId, Site, TenantId, Use }
+import ./district/tenants { Lease, Record, Status, Tenant }
 
 pub type District {
   // The last quarter that has been played. It's 0 at the start.
   quarter: Size = 0,
   sites: List<Site>,
+  records: List<Record> = [],
   unopened_works: List<Work> = [],
 }
+  claim leases_are_honored(@records, @sites)
+  claim occupants_have_leases(@records, @sites)
+  claim boatyards_are_on_the_water(@records, @sites)
+
+// Why a call was refused. A call that's refused changes nothing.
+pub type Refusal = unknown_parcel | zero_quarters | unsuitable_parcel | no_vacant_unit
+
+// The lease of a tenant who already lives or works in the district.
+pub data Tenancy { parcel: Int, rent: u32, quarters_left: u16 }
 
 pub data ParcelReport {
   use: Use,
   units: Size,
+  occupied: Size,
+  // The total of the rents that its tenants pay.
+  rent_roll: Int,
   // The percentage that nearby works add to the base rent.
   appeal: Int,
   // The rent of a lease that's signed or renewed now.
@@ -20,10 +36,33 @@ pub data ParcelReport {
 }
 
 // The state of the district at the end of a quarter.
-pub data Summary { quarter: Size }
+pub data Summary { quarter: Size, housed: Size, searching: Size, vacant_units: Size }
 
 export fn District.new(parcels: [Parcel]) -> District {
   District { sites: parcels.map(parcel => Site(parcel)) }
+}
+
+// Adds a tenant who starts looking for a unit in the next quarter.
+export fn District.add_seeker(edit self, tenant: Tenant) -> TenantId {
+  @records.push(Record { kind: tenant.kind, budget: tenant.budget })
+  @records.size - 1
+}
+
+// Adds a tenant who already has a lease. Its rent is taken as it is, even if it's over the budget.
+export fn District.add_resident(edit self, tenant: Tenant, tenancy: Tenancy) -> TenantId
+    fails Refusal {
+  claim if fails { identical(self, old self) }
+
+  parcel = @known_parcel(tenancy.parcel)
+  if tenancy.quarters_left == 0 { fail :zero_quarters }
+  if not tenant.kind.can_use(@sites[parcel]) { fail :unsuitable_parcel }
+  unit = @sites[parcel].vacant_unit() else fail :no_vacant_unit
+
+  id = @records.size
+  lease = Lease { parcel, unit, rent: tenancy.rent, ends: @quarter + tenancy.quarters_left }
+  @records.push(Record { kind: tenant.kind, budget: tenant.budget, status: :housed(lease) })
+  @sites[parcel].occupants[unit] = id
+  id
 }
 
 export fn District.add_work(edit self, work: Work) { @unopened_works.push(work) }
@@ -32,16 +71,43 @@ export fn District.add_work(edit self, work: Work) { @unopened_works.push(work) 
 export fn District.advance(edit self) -> Summary {
   @quarter += 1
   @open_works()
-  Summary { quarter: @quarter }
+  @summary()
 }
+
+export fn District.summary(self) -> Summary {
+  Summary {
+    quarter: @quarter,
+    housed: @records.count(record => record.status is :housed(_)),
+    searching: @records.count(record => record.status is :searching(_)),
+    vacant_units: @sites.sum(site => site.vacancies()),
+  }
+}
+
+// Returns each tenant's status, in the order of their ids.
+export fn District.tenants(self) -> List<Status> { @records.map(record => record.status) }
 
 // Returns each parcel's state, in the order of their ids.
 export fn District.parcels(self) -> List<ParcelReport> {
   @sites.map(site => ParcelReport {
     use: site.building.use,
     units: site.building.units,
+    occupied: site.occupants.size - site.vacancies(),
+    rent_roll: @rent_roll(site),
     appeal: site.appeal,
     asking_rent: site.asking_rent(),
+  })
+}
+
+fn District.known_parcel(self, parcel: Int) -> ParcelId fails Refusal {
+  if not 0 <= parcel < @sites.size { fail :unknown_parcel }
+  parcel
+}
+
+fn District.rent_roll(self, site: Site) -> Int {
+  site.occupants.sum(occupant => {
+    id = occupant else return 0
+    :housed(lease) = @records[id].status else panic("an occupant has a lease")
+    lease.rent
   })
 }
 

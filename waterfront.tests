@@ -7,6 +7,19 @@ fn homes(x: i32, units: u16 = 1, base_rent: u32 = 1000) -> Parcel {
   Parcel { at: Point { x, y: 0 }, has_water_access: false, building }
 }
 
+fn sheds(x: i32, has_water_access: Bool, base_rent: u32 = 1000) -> Parcel {
+  building = Building { use: :workspace, units: 1, base_rent }
+  Parcel { at: Point { x, y: 0 }, has_water_access, building }
+}
+
+fn household(budget: u32) -> Tenant { Tenant { kind: :household, budget } }
+
+fn boatyard(budget: u32) -> Tenant { Tenant { kind: :boatyard, budget } }
+
+fn tenancy(parcel: Int, quarters_left: u16, rent: u32 = 1000) -> Tenancy {
+  Tenancy { parcel, rent, quarters_left }
+}
+
 fn promenade(opens: u32, lift: i16 = 50) -> Work {
   Work { at: Point { x: 0, y: 0 }, influence: Influence { lift, reach: 200 }, opens }
 }
@@ -36,4 +49,29 @@ test "works add up, and one that's overdue opens in the next quarter" {
   expect district.asking_rents() == [1000]
   district.skip(1)
   expect district.asking_rents() == [1300]
+}
+
+test "residents take a unit each, and seekers take none" {
+  var district = District([homes(0, units: 3)])
+  expect district.add_resident(household(1200), tenancy(0, 2, rent: 900)) == 0
+  expect district.add_seeker(household(1200)) == 1
+  expect district.add_resident(household(1200), tenancy(0, 3)) == 2
+  expect district.tenants() == [
+    :housed(Lease { parcel: 0, unit: 0, rent: 900, ends: 2 }),
+    :searching(0),
+    :housed(Lease { parcel: 0, unit: 1, rent: 1000, ends: 3 }),
+  ]
+  expect district.parcels()[0] is ParcelReport { units: 3, occupied: 2, rent_roll: 1900, .. }
+  expect district.summary() is Summary { housed: 2, searching: 1, vacant_units: 1, .. }
+}
+
+test "a resident who can't be where the caller says is refused" {
+  var district = District([homes(0), sheds(0, has_water_access: false), homes(0, units: 0)])
+  expect district.add_resident(household(1200), tenancy(each(-1, 3), 1)) fails :unknown_parcel
+  expect district.add_resident(household(1200), tenancy(0, 0)) fails :zero_quarters
+  expect district.add_resident(household(1200), tenancy(1, 1)) fails :unsuitable_parcel
+  expect district.add_resident(boatyard(1200), tenancy(1, 1)) fails :unsuitable_parcel
+  expect district.add_resident(household(1200), tenancy(2, 1)) fails :no_vacant_unit
+  expect district.add_resident(household(1200), tenancy(0, 1)) == 0
+  expect district.add_resident(household(1200), tenancy(0, 1)) fails :no_vacant_unit
 }

@@ -5,6 +5,9 @@ import ./appeal { Point, market_rent }
 // A parcel's position in the list that the district was made from.
 pub type ParcelId = Size
 
+// Tenants are numbered from 0, in the order that they were added.
+pub type TenantId = Size
+
 pub type Use = homes | workspace
 
 // A building's units are all alike.
@@ -18,11 +21,23 @@ pub data Building {
 pub data Parcel { at: Point, has_water_access: Bool, building: Building }
 
 // A parcel as it is now.
-pub data Site { at: Point, has_water_access: Bool, building: Building, appeal: Int = 0 }
+pub data Site {
+  at: Point,
+  has_water_access: Bool,
+  building: Building,
+  // Who is in each unit.
+  occupants: List<TenantId?>,
+  appeal: Int = 0,
+}
 
 pub fn Site.new(parcel: Parcel) -> Site {
-  Site { at: parcel.at, has_water_access: parcel.has_water_access, building: parcel.building }
+  Parcel { at, has_water_access, building } = parcel
+  Site { at, has_water_access, building, occupants: List.filled(building.units, none) }
 }
+
+pub fn Site.vacant_unit(self) -> Size? { @occupants.find_where(occupant => occupant is none) }
+
+pub fn Site.vacancies(self) -> Size { @occupants.count(occupant => occupant is none) }
 
 // Returns the rent of a lease that's signed or renewed now.
 pub fn Site.asking_rent(self) -> Int { market_rent(@building.base_rent, @appeal) }

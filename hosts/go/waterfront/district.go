@@ -9,7 +9,6 @@ import "C"
 
 import (
 	_ "embed"
-	"errors"
 	"fmt"
 	"runtime"
 	"sync"
@@ -20,15 +19,6 @@ import (
 //
 //go:embed lib/libwaterfront.a
 var _ string
-
-var (
-	// ErrClosed is returned by every call on a district that has been closed.
-	ErrClosed = errors.New("waterfront: the district is closed")
-	// ErrStopped means that the library panicked or ran out of memory, which closes the district.
-	ErrStopped = errors.New("waterfront: the library stopped")
-	// ErrUnknownConstant refuses a number that isn't one of its type's constants.
-	ErrUnknownConstant = errors.New("waterfront: unknown constant")
-)
 
 // A District may be used from several goroutines, whose calls take turns. Close it when you're done.
 type District struct {
@@ -53,7 +43,7 @@ func New(parcels []Parcel) (*District, error) {
 		heap:   (*C.waterfront_Heap)(C.calloc(1, C.sizeof_waterfront_Heap)),
 		handle: (*C.waterfront_District)(C.calloc(1, C.sizeof_waterfront_District)),
 	}
-	err := d.call(func() status { return C.waterfront_try_District_new(d.heap, slice, d.handle) })
+	err := d.call(func() tryStatus { return C.waterfront_try_District_new(d.heap, slice, d.handle) })
 	if err != nil {
 		return nil, err
 	}
@@ -67,22 +57,72 @@ func (d *District) Close() {
 	d.free()
 }
 
+// AddSeeker adds a tenant who starts looking for a unit in the next quarter.
+func (d *District) AddSeeker(tenant Tenant) (TenantID, error) {
+	if err := tenant.Kind.check(); err != nil {
+		return 0, err
+	}
+	arg := tenant.toC()
+	var id C.int64_t
+	err := d.call(func() tryStatus { return C.waterfront_try_District_add_seeker(d.heap, d.handle, &arg, &id) })
+	return TenantID(id), err
+}
+
+// AddResident adds a tenant who already has a lease. Its rent is taken as it is.
+func (d *District) AddResident(tenant Tenant, tenancy Tenancy) (TenantID, error) {
+	if err := tenant.Kind.check(); err != nil {
+		return 0, err
+	}
+	who, where := tenant.toC(), tenancy.toC()
+	var result C.waterfront_IntOrRefusal
+	err := d.call(func() tryStatus {
+		return C.waterfront_try_District_add_resident(d.heap, d.handle, &who, &where, &result)
+	})
+	if err != nil {
+		return 0, err
+	}
+	if result.kind == C.waterfront_IntOrRefusal_failed {
+		return 0, refusalFromC(unsafe.Pointer(&result.anon0))
+	}
+	return TenantID(*(*C.int64_t)(unsafe.Pointer(&result.anon0))), nil
+}
+
 // AddWork schedules a public work.
 func (d *District) AddWork(work Work) error {
 	arg := work.toC()
-	return d.call(func() status { return C.waterfront_try_District_add_work(d.heap, d.handle, &arg) })
+	return d.call(func() tryStatus { return C.waterfront_try_District_add_work(d.heap, d.handle, &arg) })
 }
 
 // Advance plays the next quarter.
 func (d *District) Advance() (Summary, error) {
 	var result C.waterfront_Summary
-	err := d.call(func() status { return C.waterfront_try_District_advance(d.heap, d.handle, &result) })
+	err := d.call(func() tryStatus { return C.waterfront_try_District_advance(d.heap, d.handle, &result) })
 	return summaryFromC(&result), err
+}
+
+// Summary returns the district's totals as they are now.
+func (d *District) Summary() (Summary, error) {
+	var result C.waterfront_Summary
+	err := d.call(func() tryStatus { return C.waterfront_try_District_summary(d.heap, d.handle, &result) })
+	return summaryFromC(&result), err
+}
+
+// Tenants returns each tenant's status, indexed by TenantID.
+func (d *District) Tenants() (tenants []Status, err error) {
+	err = d.call(func() tryStatus {
+		var list C.waterfront_StatusList
+		if s := C.waterfront_try_District_tenants(d.heap, d.handle, &list); s != C.waterfront_RETURNED {
+			return s
+		}
+		tenants = listFromC(list.data, list.size, statusFromC)
+		return C.waterfront_try_drop_StatusList(d.heap, &list)
+	})
+	return tenants, err
 }
 
 // Parcels returns each parcel's state, indexed by ParcelID.
 func (d *District) Parcels() (parcels []ParcelReport, err error) {
-	err = d.call(func() status {
+	err = d.call(func() tryStatus {
 		var list C.waterfront_ParcelReportList
 		if s := C.waterfront_try_District_parcels(d.heap, d.handle, &list); s != C.waterfront_RETURNED {
 			return s
@@ -93,10 +133,10 @@ func (d *District) Parcels() (parcels []ParcelReport, err error) {
 	return parcels, err
 }
 
-type status = C.waterfront_TryStatus
+type tryStatus = C.waterfront_TryStatus
 
 // call runs enter, which may use the heap and the handle, while no other goroutine does.
-func (d *District) call(enter func() status) error {
+func (d *District) call(enter func() tryStatus) error {
 	d.mutex.Lock()
 	defer d.mutex.Unlock()
 	if d.heap == nil {

@@ -70,3 +70,36 @@ func TestAClosedDistrictRefusesCalls(t *testing.T) {
 	wantError(t, err, ErrClosed)
 	wantError(t, d.AddWork(promenade), ErrClosed)
 }
+
+func TestResidentsAndSeekers(t *testing.T) {
+	d := newDistrict(t, homes(0, 1, 1000), homes(0, 4, 1000))
+	wantEqual(t, must(d.AddSeeker(Tenant{Boatyard, 500})), 0)
+	wantEqual(t, must(d.AddResident(Tenant{Household, 950}, Tenancy{1, 900, 3})), 1)
+	wantEqual(t, must(d.AddResident(Tenant{Household, 950}, Tenancy{1, 800, 2})), 2)
+	wantEqual(t, must(d.Tenants()), []Status{
+		Searching{0}, Housed{Lease{1, 0, 900, 3}}, Housed{Lease{1, 1, 800, 2}},
+	})
+	wantEqual(t, must(d.Summary()), Summary{Housed: 2, Searching: 1, VacantUnits: 3})
+	wantEqual(t, must(d.Parcels())[1], ParcelReport{Units: 4, Occupied: 2, RentRoll: 1700, AskingRent: 1000})
+}
+
+func TestARefusedTenantLeavesTheDistrictUsable(t *testing.T) {
+	d := newDistrict(t, homes(0, 0, 1000))
+	for _, c := range []struct {
+		kind    Kind
+		tenancy Tenancy
+		want    error
+	}{
+		{9, Tenancy{0, 900, 1}, ErrUnknownConstant},
+		{Household, Tenancy{-1, 900, 1}, ErrUnknownParcel},
+		{Household, Tenancy{0, 900, 0}, ErrZeroQuarters},
+		{Workshop, Tenancy{0, 900, 1}, ErrUnsuitableParcel},
+		{Household, Tenancy{0, 900, 1}, ErrNoVacantUnit},
+	} {
+		_, err := d.AddResident(Tenant{c.kind, 1000}, c.tenancy)
+		wantError(t, err, c.want)
+	}
+	_, err := d.AddSeeker(Tenant{Kind: 9})
+	wantError(t, err, ErrUnknownConstant)
+	wantEqual(t, must(d.Advance()), Summary{Quarter: 1})
+}

@@ -86,6 +86,8 @@ func (w Work) toC() C.waterfront_Work {
 type ParcelReport struct {
 	Use        Use
 	Units      int
+	Occupied   int
+	RentRoll   int64 // the total of the rents that its tenants pay
 	Appeal     int64 // the percentage that nearby works add to the base rent
 	AskingRent int64 // the rent of a lease that's signed or renewed now
 }
@@ -94,6 +96,8 @@ func parcelReportFromC(p *C.waterfront_ParcelReport) ParcelReport {
 	return ParcelReport{
 		Use:        Use(p.use),
 		Units:      int(p.units),
+		Occupied:   int(p.occupied),
+		RentRoll:   int64(p.rent_roll),
 		Appeal:     int64(p.appeal),
 		AskingRent: int64(p.asking_rent),
 	}
@@ -101,11 +105,17 @@ func parcelReportFromC(p *C.waterfront_ParcelReport) ParcelReport {
 
 // A Summary is the state of the district at the end of a quarter.
 type Summary struct {
-	Quarter int
+	Quarter     int
+	Housed      int
+	Searching   int
+	VacantUnits int
 }
 
 func summaryFromC(s *C.waterfront_Summary) Summary {
 	return Summary{
-		Quarter: int(s.quarter),
+		Quarter:     int(s.quarter),
+		Housed:      int(s.housed),
+		Searching:   int(s.searching),
+		VacantUnits: int(s.vacant_units),
 	}
 }

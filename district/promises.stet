@@ -1,0 +1,36 @@
+// The terms of the district's claims. They're worded from NOTES.md, and call none of the rules.
+
+part of waterfront
+
+// Each lease is for a unit that exists, and that has this tenant in it.
+spec fn leases_are_honored(records: [Record], sites: [Site]) -> Bool {
+  every id, record in records {
+    if record.status is :housed(lease) {
+      lease.parcel < sites.size
+        and lease.unit < sites[lease.parcel].occupants.size
+        and sites[lease.parcel].occupants[lease.unit] == some(id)
+    }
+  }
+}
+
+// Whoever is in a unit has a lease for that unit, and so is in no other.
+spec fn occupants_have_leases(records: [Record], sites: [Site]) -> Bool {
+  every parcel, site in sites {
+    every unit, occupant in site.occupants {
+      if occupant is some(id) {
+        id < records.size
+          and records[id].status is :housed(lease)
+          and lease.parcel == parcel
+          and lease.unit == unit
+      }
+    }
+  }
+}
+
+spec fn boatyards_are_on_the_water(records: [Record], sites: [Site]) -> Bool {
+  every record in records {
+    if record.kind is :boatyard and record.status is :housed(lease) {
+      lease.parcel < sites.size and sites[lease.parcel].has_water_access
+    }
+  }
+}

@@ -1,0 +1,40 @@
+package waterfront
+
+// #include "lib/waterfront.h"
+import "C"
+
+import (
+	"errors"
+	"unsafe"
+)
+
+var (
+	// ErrClosed is returned by every call on a district that has been closed.
+	ErrClosed = errors.New("waterfront: the district is closed")
+	// ErrStopped means that the library panicked or ran out of memory, which closes the district.
+	ErrStopped = errors.New("waterfront: the library stopped")
+)
+
+// A call that's refused with one of these changes nothing.
+var (
+	ErrUnknownConstant  = errors.New("waterfront: unknown constant")
+	ErrUnknownParcel    = errors.New("waterfront: there's no such parcel")
+	ErrZeroQuarters     = errors.New("waterfront: a period has to last at least one quarter")
+	ErrUnsuitableParcel = errors.New("waterfront: this kind of tenant can't use the parcel")
+	ErrNoVacantUnit     = errors.New("waterfront: the parcel has no unit to let")
+)
+
+// refusalFromC reads the union of a result that has failed.
+func refusalFromC(payload unsafe.Pointer) error {
+	switch *(*C.waterfront_Refusal)(payload) {
+	case C.waterfront_Refusal_unknown_parcel:
+		return ErrUnknownParcel
+	case C.waterfront_Refusal_zero_quarters:
+		return ErrZeroQuarters
+	case C.waterfront_Refusal_unsuitable_parcel:
+		return ErrUnsuitableParcel
+	case C.waterfront_Refusal_no_vacant_unit:
+		return ErrNoVacantUnit
+	}
+	panic("waterfront: the wrapper doesn't know this refusal")
+}
