@@ -1,18 +1,26 @@
 // Advances a redeveloping harbor district a quarter at a time, and records who has to move and why.
 
-part district/promises
+part district/promises, district/quarter
 
 import ./district/appeal { Work }
 import ./district/parcels { Parcel, ParcelId, Site, TenantId, Use }
-import ./district/tenants { Lease, Record, Status, Tenant }
+import ./district/tenants { Displacement, Lease, Record, Status, Tenant }
+
+// The terms that apply to the whole district.
+pub data Rules {
+  // How long a new or renewed lease lasts. It can't be 0.
+  lease_quarters: u16,
+}
 
 pub type District {
+  rules: Rules,
   // The last quarter that has been played. It's 0 at the start.
   quarter: Size = 0,
   sites: List<Site>,
   records: List<Record> = [],
   unopened_works: List<Work> = [],
 }
+  claim @rules.lease_quarters > 0
   claim leases_are_honored(@records, @sites)
   claim occupants_have_leases(@records, @sites)
   claim boatyards_are_on_the_water(@records, @sites)
@@ -38,8 +46,9 @@ pub data ParcelReport {
 // The state of the district at the end of a quarter.
 pub data Summary { quarter: Size, housed: Size, searching: Size, vacant_units: Size }
 
-export fn District.new(parcels: [Parcel]) -> District {
-  District { sites: parcels.map(parcel => Site(parcel)) }
+export fn District.new(rules: Rules, parcels: [Parcel]) -> District fails Refusal {
+  if rules.lease_quarters == 0 { fail :zero_quarters }
+  District { rules, sites: parcels.map(parcel => Site(parcel)) }
 }
 
 // Adds a tenant who starts looking for a unit in the next quarter.
@@ -71,6 +80,7 @@ export fn District.add_work(edit self, work: Work) { @unopened_works.push(work) 
 export fn District.advance(edit self) -> Summary {
   @quarter += 1
   @open_works()
+  @renew_leases()
   @summary()
 }
 
@@ -98,6 +108,11 @@ export fn District.parcels(self) -> List<ParcelReport> {
   })
 }
 
+// Returns every displacement so far, by quarter and then by tenant.
+export fn District.displacements(self) -> List<Displacement> {
+  @records.flat_map(record => record.history).sorted_by(displacement => displacement.quarter)
+}
+
 fn District.known_parcel(self, parcel: Int) -> ParcelId fails Refusal {
   if not 0 <= parcel < @sites.size { fail :unknown_parcel }
   parcel
@@ -109,14 +124,4 @@ fn District.rent_roll(self, site: Site) -> Int {
     :housed(lease) = @records[id].status else panic("an occupant has a lease")
     lease.rent
   })
-}
-
-fn District.open_works(edit self) {
-  now = @quarter
-  for work in @unopened_works {
-    if work.opens > now { continue }
-    for edit site in @sites { site.appeal += work.lift_at(site.at) }
-  }
-
-  @unopened_works.retain(work => work.opens > now)
 }

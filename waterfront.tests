@@ -1,6 +1,8 @@
 import ./district/appeal { Influence, Point }
 import ./district/parcels { Building }
 
+const rules = Rules { lease_quarters: 4 }
+
 // Parcels lie along one street, x meters from the promenade.
 fn homes(x: i32, units: u16 = 1, base_rent: u32 = 1000) -> Parcel {
   building = Building { use: :homes, units, base_rent }
@@ -28,10 +30,15 @@ fn District.skip(edit self, quarters: Int) {
   for _ in 0..quarters { _ = @advance() }
 }
 
+fn District.lease(self, id: TenantId) -> Lease {
+  :housed(lease) = @tenants()[id] else panic("the tenant has no unit")
+  lease
+}
+
 fn District.asking_rents(self) -> List<Int> { @parcels().map(parcel => parcel.asking_rent) }
 
 test "a work raises nearby asking rents once, in the quarter that it opens" {
-  var district = District([homes(0), homes(100), homes(500)])
+  var district = District(rules, [homes(0), homes(100), homes(500)])
   district.add_work(promenade(opens: 2))
   expect district.advance().quarter == 1
   expect district.asking_rents() == [1000, 1000, 1000]
@@ -42,7 +49,7 @@ test "a work raises nearby asking rents once, in the quarter that it opens" {
 }
 
 test "works add up, and one that's overdue opens in the next quarter" {
-  var district = District([homes(0)])
+  var district = District(rules, [homes(0)])
   district.skip(3)
   district.add_work(promenade(opens: 1))
   district.add_work(promenade(opens: 4, lift: -20))
@@ -52,7 +59,7 @@ test "works add up, and one that's overdue opens in the next quarter" {
 }
 
 test "residents take a unit each, and seekers take none" {
-  var district = District([homes(0, units: 3)])
+  var district = District(rules, [homes(0, units: 3)])
   expect district.add_resident(household(1200), tenancy(0, 2, rent: 900)) == 0
   expect district.add_seeker(household(1200)) == 1
   expect district.add_resident(household(1200), tenancy(0, 3)) == 2
@@ -66,7 +73,7 @@ test "residents take a unit each, and seekers take none" {
 }
 
 test "a resident who can't be where the caller says is refused" {
-  var district = District([homes(0), sheds(0, has_water_access: false), homes(0, units: 0)])
+  var district = District(rules, [homes(0), sheds(0, has_water_access: false), homes(0, units: 0)])
   expect district.add_resident(household(1200), tenancy(each(-1, 3), 1)) fails :unknown_parcel
   expect district.add_resident(household(1200), tenancy(0, 0)) fails :zero_quarters
   expect district.add_resident(household(1200), tenancy(1, 1)) fails :unsuitable_parcel
@@ -74,4 +81,32 @@ test "a resident who can't be where the caller says is refused" {
   expect district.add_resident(household(1200), tenancy(2, 1)) fails :no_vacant_unit
   expect district.add_resident(household(1200), tenancy(0, 1)) == 0
   expect district.add_resident(household(1200), tenancy(0, 1)) fails :no_vacant_unit
+}
+
+expect District(Rules { ..rules, lease_quarters: 0 }, []) fails :zero_quarters
+
+test "a rent waits for renewal, whether the market rises or falls" {
+  (lift, rent) = each((i16(50), 1500), (i16(-50), 500))
+  var district = District(rules, [homes(0)])
+  id = district.add_resident(household(1500), tenancy(0, 3))
+  district.add_work(promenade(opens: 1, lift: lift))
+  district.skip(2)
+  expect district.lease(id) == Lease { parcel: 0, unit: 0, rent: 1000, ends: 3 }
+  district.skip(1)
+  expect district.lease(id) == Lease { parcel: 0, unit: 0, rent, ends: 7 }
+  expect district.displacements().is_empty()
+}
+
+test "a promenade empties its own street as the leases end, and the history says why" {
+  var district = District(rules, [homes(0, units: 2)])
+  late = district.add_resident(household(1499), tenancy(0, 2))
+  early = district.add_resident(household(1000), tenancy(0, 1, rent: 900))
+  district.add_work(promenade(opens: 1))
+  expect district.advance() is Summary { housed: 1, searching: 1, vacant_units: 1, .. }
+  expect district.advance() is Summary { housed: 0, searching: 2, vacant_units: 2, .. }
+
+  history = district.displacements()
+  expect history.map(each => (each.tenant, each.quarter)) == [(early, 1), (late, 2)]
+  expect history[0].lease == Lease { parcel: 0, unit: 1, rent: 900, ends: 1 }
+  expect history[0] is Displacement { appeal: 50, cause: :priced_out(1500), .. }
 }

@@ -1,6 +1,6 @@
 // Tenants, their leases and what has become of them.
 
-import ./parcels { ParcelId, Site }
+import ./parcels { ParcelId, Site, TenantId }
 
 pub type Kind = household | workshop | boatyard
 
@@ -24,8 +24,36 @@ pub type Status =
   // It holds the number of quarters in which the search has found nothing.
   | searching(Size)
 
+// Why a lease wasn't renewed.
+pub type Cause =
+  // It holds the rent that was asked, which was over the tenant's budget.
+  | priced_out(Int)
+
+// One loss of a unit.
+pub data Displacement {
+  tenant: TenantId,
+  quarter: Size,
+  // The lease that wasn't renewed.
+  lease: Lease,
+  // The parcel's appeal at the time.
+  appeal: Int,
+  cause: Cause,
+}
+
 // All that the district knows of one tenant.
-pub data Record { kind: Kind, budget: u32, status: Status = :searching(0) }
+pub data Record {
+  kind: Kind,
+  budget: u32,
+  status: Status = :searching(0),
+  // Oldest first.
+  history: List<Displacement> = [],
+}
+
+// Says why the tenant can't renew its lease on this site, or returns none if it can.
+pub fn Record.obstacle_to_renewal(self, site: Site) -> Cause? {
+  rent = site.asking_rent()
+  if rent > @budget { :priced_out(rent) } else { none }
+}
 
 // Says whether the building is one that this kind of tenant can use, whatever the rent.
 pub fn Kind.can_use(self, site: Site) -> Bool {

@@ -29,7 +29,7 @@ type District struct {
 }
 
 // New makes a district at quarter 0. A parcel's id is its position in parcels.
-func New(parcels []Parcel) (*District, error) {
+func New(rules Rules, parcels []Parcel) (*District, error) {
 	items := make([]C.waterfront_Parcel, len(parcels))
 	for id, parcel := range parcels {
 		if err := parcel.Building.Use.check(); err != nil {
@@ -43,10 +43,17 @@ func New(parcels []Parcel) (*District, error) {
 		heap:   (*C.waterfront_Heap)(C.calloc(1, C.sizeof_waterfront_Heap)),
 		handle: (*C.waterfront_District)(C.calloc(1, C.sizeof_waterfront_District)),
 	}
-	err := d.call(func() tryStatus { return C.waterfront_try_District_new(d.heap, slice, d.handle) })
+	arg := rules.toC()
+	var result C.waterfront_DistrictOrRefusal
+	err := d.call(func() tryStatus { return C.waterfront_try_District_new(d.heap, &arg, slice, &result) })
 	if err != nil {
 		return nil, err
 	}
+	if result.kind == C.waterfront_DistrictOrRefusal_failed {
+		d.Close()
+		return nil, refusalFromC(unsafe.Pointer(&result.anon0))
+	}
+	*d.handle = *(*C.waterfront_District)(unsafe.Pointer(&result.anon0))
 	return d, nil
 }
 
@@ -131,6 +138,19 @@ func (d *District) Parcels() (parcels []ParcelReport, err error) {
 		return C.waterfront_try_drop_ParcelReportList(d.heap, &list)
 	})
 	return parcels, err
+}
+
+// Displacements returns every displacement so far, by quarter and then by tenant.
+func (d *District) Displacements() (history []Displacement, err error) {
+	err = d.call(func() tryStatus {
+		var list C.waterfront_DisplacementList
+		if s := C.waterfront_try_District_displacements(d.heap, d.handle, &list); s != C.waterfront_RETURNED {
+			return s
+		}
+		history = listFromC(list.data, list.size, displacementFromC)
+		return C.waterfront_try_drop_DisplacementList(d.heap, &list)
+	})
+	return history, err
 }
 
 type tryStatus = C.waterfront_TryStatus

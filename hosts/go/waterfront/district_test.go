@@ -10,10 +10,12 @@ func homes(x int32, units uint16, baseRent uint32) Parcel {
 	return Parcel{At: Point{X: x}, Building: Building{Use: Homes, Units: units, BaseRent: baseRent}}
 }
 
+var rules = Rules{LeaseQuarters: 4}
+
 var promenade = Work{Influence: Influence{Lift: 50, Reach: 200}, Opens: 1}
 
 func newDistrict(t *testing.T, parcels ...Parcel) *District {
-	d := must(New(parcels))
+	d := must(New(rules, parcels))
 	t.Cleanup(d.Close)
 	return d
 }
@@ -59,7 +61,7 @@ func TestAnEmptyDistrictAdvances(t *testing.T) {
 }
 
 func TestAnUnknownUseIsRefused(t *testing.T) {
-	_, err := New([]Parcel{{Building: Building{Use: 9}}})
+	_, err := New(rules, []Parcel{{Building: Building{Use: 9}}})
 	wantError(t, err, ErrUnknownConstant)
 }
 
@@ -102,4 +104,22 @@ func TestARefusedTenantLeavesTheDistrictUsable(t *testing.T) {
 	_, err := d.AddSeeker(Tenant{Kind: 9})
 	wantError(t, err, ErrUnknownConstant)
 	wantEqual(t, must(d.Advance()), Summary{Quarter: 1})
+}
+
+func TestLeasesOfNoLengthAreRefused(t *testing.T) {
+	_, err := New(Rules{}, nil)
+	wantError(t, err, ErrZeroQuarters)
+}
+
+func TestOneTenantRenewsAndAnotherIsPricedOut(t *testing.T) {
+	d := newDistrict(t, homes(0, 2, 1000))
+	stays := must(d.AddResident(Tenant{Household, 1500}, Tenancy{0, 900, 2}))
+	goes := must(d.AddResident(Tenant{Household, 1499}, Tenancy{0, 800, 2}))
+	wantError(t, d.AddWork(promenade), nil)
+	must(d.Advance())
+	must(d.Advance())
+	wantEqual[Status](t, must(d.Tenants())[stays], Housed{Lease{0, 0, 1500, 6}})
+	wantEqual(t, must(d.Displacements()), []Displacement{
+		{Tenant: goes, Quarter: 2, Lease: Lease{0, 1, 800, 2}, Appeal: 50, Cause: PricedOut{1500}},
+	})
 }

@@ -5,6 +5,17 @@ import "C"
 
 import "fmt"
 
+// Rules are the terms that apply to the whole district.
+type Rules struct {
+	LeaseQuarters uint16 // how long a new or renewed lease lasts; at least 1
+}
+
+func (r Rules) toC() C.waterfront_Rules {
+	return C.waterfront_Rules{
+		lease_quarters: C.uint16_t(r.LeaseQuarters),
+	}
+}
+
 // A ParcelID is a parcel's position in the list that was given to New.
 type ParcelID int
 

@@ -1,0 +1,41 @@
+// The steps of a quarter.
+
+part of waterfront
+
+fn District.open_works(edit self) {
+  now = @quarter
+  for work in @unopened_works {
+    if work.opens > now { continue }
+    for edit site in @sites { site.appeal += work.lift_at(site.at) }
+  }
+
+  @unopened_works.retain(work => work.opens > now)
+}
+
+fn District.renew_leases(edit self) {
+  for id in 0..@records.size { @renew_if_due(id) }
+}
+
+// Renews a lease that has ended, or else displaces its tenant.
+fn District.renew_if_due(edit self, id: TenantId) {
+  :housed(lease) = @records[id].status else return
+  if lease.ends > @quarter { return }
+
+  edit record = @records[id]
+  edit site = @sites[lease.parcel]
+  if record.obstacle_to_renewal(site) is some(cause) {
+    record.history.push(Displacement {
+      tenant: id,
+      quarter: @quarter,
+      lease,
+      appeal: site.appeal,
+      cause,
+    })
+
+    record.status = :searching(0)
+    site.occupants[lease.unit] = none
+  } else {
+    ends = @quarter + @rules.lease_quarters
+    record.status = :housed(Lease { ..lease, rent: site.asking_rent(), ends })
+  }
+}
