@@ -41,6 +41,7 @@ pub data ParcelReport {
   appeal: Int,
   // The rent of a lease that's signed or renewed now.
   asking_rent: Int,
+  cap: u32?,
 }
 
 // The state of the district at the end of a quarter.
@@ -57,7 +58,8 @@ export fn District.add_seeker(edit self, tenant: Tenant) -> TenantId {
   @records.size - 1
 }
 
-// Adds a tenant who already has a lease. Its rent is taken as it is, even if it's over the budget.
+// Adds a tenant who already has a lease. Its rent is taken as it is, even if it's over the budget
+// or the cap.
 export fn District.add_resident(edit self, tenant: Tenant, tenancy: Tenancy) -> TenantId
     fails Refusal {
   claim if fails { identical(self, old self) }
@@ -75,6 +77,15 @@ export fn District.add_resident(edit self, tenant: Tenant, tenancy: Tenancy) -> 
 }
 
 export fn District.add_work(edit self, work: Work) { @unopened_works.push(work) }
+
+// Sets the most that any lease on a parcel may be signed or renewed for, or with none, lifts its
+// protection. A lease that's running keeps its rent.
+export fn District.set_cap(edit self, parcel: Int, cap: u32?) fails Refusal {
+  claim if succeeds { @sites[parcel].cap == cap } else { identical(self, old self) }
+
+  id = @known_parcel(parcel)
+  @sites[id].cap = cap
+}
 
 // Plays the next quarter.
 export fn District.advance(edit self) -> Summary {
@@ -105,6 +116,7 @@ export fn District.parcels(self) -> List<ParcelReport> {
     rent_roll: @rent_roll(site),
     appeal: site.appeal,
     asking_rent: site.asking_rent(),
+    cap: site.cap,
   })
 }
 

@@ -110,3 +110,33 @@ test "a promenade empties its own street as the leases end, and the history says
   expect history[0].lease == Lease { parcel: 0, unit: 1, rent: 900, ends: 1 }
   expect history[0] is Displacement { appeal: 50, cause: :priced_out(1500), .. }
 }
+
+test "a cap keeps a tenant who would have been priced out, until it's lifted" {
+  var district = District(rules, [homes(0)])
+  id = district.add_resident(household(1200), tenancy(0, 1))
+  district.add_work(promenade(opens: 1))
+  district.set_cap(0, 1100)
+  district.skip(1)
+  expect district.lease(id).rent == 1100
+  district.set_cap(0, none)
+  district.skip(3)
+  expect district.lease(id).rent == 1100
+  district.skip(1)
+  expect district.displacements().map(each => each.cause) == [:priced_out(1500)]
+}
+
+test "a rent that's above a new cap comes down at renewal, and a high cap raises nothing" {
+  (cap, rent) = each((u32(0), 0), (u32(800), 800), (u32(5000), 1000))
+  var district = District(rules, [homes(0)])
+  id = district.add_resident(household(1200), tenancy(0, 2))
+  district.set_cap(0, cap)
+  district.skip(1)
+  expect district.lease(id).rent == 1000
+  district.skip(1)
+  expect district.lease(id).rent == rent and district.parcels()[0].cap == cap
+}
+
+test "a cap needs a parcel" {
+  var district = District(rules, [homes(0)])
+  expect district.set_cap(each(-1, 1), 800) fails :unknown_parcel
+}

@@ -28,6 +28,7 @@ pub data Site {
   // Who is in each unit.
   occupants: List<TenantId?>,
   appeal: Int = 0,
+  cap: u32? = none,
 }
 
 pub fn Site.new(parcel: Parcel) -> Site {
@@ -40,4 +41,7 @@ pub fn Site.vacant_unit(self) -> Size? { @occupants.find_where(occupant => occup
 pub fn Site.vacancies(self) -> Size { @occupants.count(occupant => occupant is none) }
 
 // Returns the rent of a lease that's signed or renewed now.
-pub fn Site.asking_rent(self) -> Int { market_rent(@building.base_rent, @appeal) }
+pub fn Site.asking_rent(self) -> Int {
+  rent = market_rent(@building.base_rent, @appeal)
+  if @cap is some(cap) { min(rent, cap) } else { rent }
+}

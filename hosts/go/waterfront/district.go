@@ -100,6 +100,23 @@ func (d *District) AddWork(work Work) error {
 	return d.call(func() tryStatus { return C.waterfront_try_District_add_work(d.heap, d.handle, &arg) })
 }
 
+// SetCap sets the most that any lease on a parcel may be signed or renewed for. A lease that's
+// running keeps its rent.
+func (d *District) SetCap(parcel ParcelID, rent uint32) error {
+	return d.setCap(parcel, C.waterfront_U32OrNone{is_some: true, value: C.uint32_t(rent)})
+}
+
+// LiftCap ends a parcel's protection, if it has any.
+func (d *District) LiftCap(parcel ParcelID) error {
+	return d.setCap(parcel, C.waterfront_U32OrNone{})
+}
+
+func (d *District) setCap(parcel ParcelID, rent C.waterfront_U32OrNone) error {
+	return d.callOrRefuse(func(result *C.waterfront_NothingOrRefusal) tryStatus {
+		return C.waterfront_try_District_set_cap(d.heap, d.handle, C.int64_t(parcel), rent, result)
+	})
+}
+
 // Advance plays the next quarter.
 func (d *District) Advance() (Summary, error) {
 	var result C.waterfront_Summary
@@ -172,6 +189,18 @@ func (d *District) call(enter func() tryStatus) error {
 	err := fmt.Errorf("%w: %s", ErrStopped, C.GoString(C.waterfront_stopped()))
 	d.free()
 	return err
+}
+
+// callOrRefuse is call for an export that returns nothing, but may refuse.
+func (d *District) callOrRefuse(enter func(*C.waterfront_NothingOrRefusal) tryStatus) error {
+	var result C.waterfront_NothingOrRefusal
+	if err := d.call(func() tryStatus { return enter(&result) }); err != nil {
+		return err
+	}
+	if result.kind == C.waterfront_NothingOrRefusal_failed {
+		return refusalFromC(unsafe.Pointer(&result.anon0))
+	}
+	return nil
 }
 
 // free releases the heap, and with it all that the handle holds.

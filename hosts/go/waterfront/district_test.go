@@ -123,3 +123,12 @@ func TestOneTenantRenewsAndAnotherIsPricedOut(t *testing.T) {
 		{Tenant: goes, Quarter: 2, Lease: Lease{0, 1, 800, 2}, Appeal: 50, Cause: PricedOut{1500}},
 	})
 }
+
+func TestACapIsSetAndLifted(t *testing.T) {
+	d := newDistrict(t, homes(0, 1, 1000))
+	wantError(t, d.SetCap(0, 700), nil)
+	wantEqual(t, must(d.Parcels())[0], ParcelReport{Units: 1, AskingRent: 700, IsProtected: true, Cap: 700})
+	wantError(t, d.LiftCap(0), nil)
+	wantEqual(t, must(d.Parcels())[0], ParcelReport{Units: 1, AskingRent: 1000})
+	wantError(t, d.SetCap(1, 700), ErrUnknownParcel)
+}

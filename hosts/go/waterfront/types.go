@@ -95,23 +95,30 @@ func (w Work) toC() C.waterfront_Work {
 
 // A ParcelReport is a parcel's state.
 type ParcelReport struct {
-	Use        Use
-	Units      int
-	Occupied   int
-	RentRoll   int64 // the total of the rents that its tenants pay
-	Appeal     int64 // the percentage that nearby works add to the base rent
-	AskingRent int64 // the rent of a lease that's signed or renewed now
+	Use         Use
+	Units       int
+	Occupied    int
+	RentRoll    int64 // the total of the rents that its tenants pay
+	Appeal      int64 // the percentage that nearby works add to the base rent
+	AskingRent  int64 // the rent of a lease that's signed or renewed now
+	IsProtected bool
+	Cap         uint32 // if it is protected
 }
 
 func parcelReportFromC(p *C.waterfront_ParcelReport) ParcelReport {
-	return ParcelReport{
-		Use:        Use(p.use),
-		Units:      int(p.units),
-		Occupied:   int(p.occupied),
-		RentRoll:   int64(p.rent_roll),
-		Appeal:     int64(p.appeal),
-		AskingRent: int64(p.asking_rent),
+	report := ParcelReport{
+		Use:         Use(p.use),
+		Units:       int(p.units),
+		Occupied:    int(p.occupied),
+		RentRoll:    int64(p.rent_roll),
+		Appeal:      int64(p.appeal),
+		AskingRent:  int64(p.asking_rent),
+		IsProtected: bool(p.cap.is_some),
 	}
+	if report.IsProtected {
+		report.Cap = uint32(p.cap.value)
+	}
+	return report
 }
 
 // A Summary is the state of the district at the end of a quarter.
