@@ -1,15 +1,17 @@
 // Advances a redeveloping harbor district a quarter at a time, and records who has to move and why.
 
-part district/promises, district/quarter
+part district/matching, district/promises, district/quarter
 
 import ./district/appeal { Work }
 import ./district/parcels { Parcel, ParcelId, Site, TenantId, Use }
-import ./district/tenants { Displacement, Lease, Record, Status, Tenant }
+import ./district/tenants { Departure, Displacement, Lease, Record, Shortage, Status, Tenant }
 
 // The terms that apply to the whole district.
 pub data Rules {
   // How long a new or renewed lease lasts. It can't be 0.
   lease_quarters: u16,
+  // How many more quarters a seeker tries after the first. Then it leaves the district for good.
+  patience: u16,
 }
 
 pub type District {
@@ -45,7 +47,7 @@ pub data ParcelReport {
 }
 
 // The state of the district at the end of a quarter.
-pub data Summary { quarter: Size, housed: Size, searching: Size, vacant_units: Size }
+pub data Summary { quarter: Size, housed: Size, searching: Size, left: Size, vacant_units: Size }
 
 export fn District.new(rules: Rules, parcels: [Parcel]) -> District fails Refusal {
   if rules.lease_quarters == 0 { fail :zero_quarters }
@@ -92,6 +94,7 @@ export fn District.advance(edit self) -> Summary {
   @quarter += 1
   @open_works()
   @renew_leases()
+  @match_seekers()
   @summary()
 }
 
@@ -100,6 +103,7 @@ export fn District.summary(self) -> Summary {
     quarter: @quarter,
     housed: @records.count(record => record.status is :housed(_)),
     searching: @records.count(record => record.status is :searching(_)),
+    left: @records.count(record => record.status is :left(_)),
     vacant_units: @sites.sum(site => site.vacancies()),
   }
 }

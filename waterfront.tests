@@ -1,7 +1,8 @@
 import ./district/appeal { Influence, Point }
 import ./district/parcels { Building }
+import ./district/tenants { Move }
 
-const rules = Rules { lease_quarters: 4 }
+const rules = Rules { lease_quarters: 4, patience: 2 }
 
 // Parcels lie along one street, x meters from the promenade.
 fn homes(x: i32, units: u16 = 1, base_rent: u32 = 1000) -> Parcel {
@@ -139,4 +140,59 @@ test "a rent that's above a new cap comes down at renewal, and a high cap raises
 test "a cap needs a parcel" {
   var district = District(rules, [homes(0)])
   expect district.set_cap(each(-1, 1), 800) fails :unknown_parcel
+}
+
+test "a displaced household moves to a street that it can afford, in the same quarter" {
+  var district = District(rules, [homes(0), homes(500)])
+  id = district.add_resident(household(1000), tenancy(0, 1))
+  district.add_work(promenade(opens: 1))
+  district.skip(1)
+  lease = Lease { parcel: 1, unit: 0, rent: 1000, ends: 5 }
+  expect district.lease(id) == lease
+  expect district.displacements()[0].outcome == :rehoused(Move { quarter: 1, lease })
+}
+
+test "a seeker takes the most appealing unit within its budget, then the cheapest, then by id" {
+  var district = District(rules, [homes(500), homes(500), homes(500, 1, 900), homes(100), homes(0)])
+  district.add_work(promenade(opens: 1))
+  ids = List.filled_by(4, _ => district.add_seeker(household(1499)))
+  district.skip(1)
+  expect ids.map(id => district.lease(id).parcel) == [3, 2, 0, 1]
+}
+
+test "whoever has searched longest goes first" {
+  var district = District(rules, [homes(0)])
+  resident = district.add_resident(household(900), tenancy(0, 2))
+  newcomer = district.add_seeker(household(900))
+  district.skip(2)
+  district.set_cap(0, 900)
+  district.skip(1)
+  expect district.lease(newcomer).rent == 900
+  expect district.tenants()[resident] == :searching(2)
+}
+
+test "a boatyard leaves rather than go inland, and a workshop may take the water" {
+  var district =
+    District(rules, [sheds(0, has_water_access: true), sheds(0, has_water_access: false)])
+  workshop = district.add_seeker(Tenant { kind: :workshop, budget: 1000 })
+  yard = district.add_seeker(boatyard(9000))
+  district.skip(2)
+  expect district.lease(workshop).parcel == 0 and district.tenants()[yard] == :searching(2)
+  expect district.advance() is Summary { housed: 1, searching: 0, left: 1, vacant_units: 1, .. }
+  expect district.tenants()[yard] == :left(Departure { quarter: 3, reason: :nothing_suitable })
+}
+
+test "a tenant who has left stays away, and each displacement keeps its own outcome" {
+  var district = District(Rules { ..rules, patience: 0 }, [homes(0), homes(100, base_rent: 900)])
+  id = district.add_resident(household(1200), tenancy(0, 1))
+  district.add_work(promenade(opens: 1))
+  district.add_work(promenade(opens: 2))
+  district.skip(5)
+  district.set_cap(0, 1)
+  district.skip(1)
+
+  move = Move { quarter: 1, lease: Lease { parcel: 1, unit: 0, rent: 1125, ends: 5 } }
+  departure = Departure { quarter: 5, reason: :nothing_affordable(1350) }
+  expect district.displacements().map(each => each.outcome) == [:rehoused(move), :left(departure)]
+  expect district.tenants()[id] == :left(departure)
 }

@@ -23,6 +23,20 @@ pub type Status =
   | housed(Lease)
   // It holds the number of quarters in which the search has found nothing.
   | searching(Size)
+  | left(Departure)
+
+// Why a search was given up, going by the vacancies at the seeker's last turn.
+pub type Shortage =
+  | nothing_suitable
+  // It holds the lowest rent among the units that the seeker could have used.
+  | nothing_affordable(Int)
+
+pub data Departure { quarter: Size, reason: Shortage }
+
+pub data Move { quarter: Size, lease: Lease }
+
+// What came of the search that followed a displacement.
+pub type Outcome = still_searching | rehoused(Move) | left(Departure)
 
 // Why a lease wasn't renewed.
 pub type Cause =
@@ -38,6 +52,7 @@ pub data Displacement {
   // The parcel's appeal at the time.
   appeal: Int,
   cause: Cause,
+  outcome: Outcome = :still_searching,
 }
 
 // All that the district knows of one tenant.
@@ -53,6 +68,26 @@ pub data Record {
 pub fn Record.obstacle_to_renewal(self, site: Site) -> Cause? {
   rent = site.asking_rent()
   if rent > @budget { :priced_out(rent) } else { none }
+}
+
+pub fn Record.quarters_searched(self) -> Size {
+  :searching(quarters) = @status else panic("only a seeker is asked")
+  quarters
+}
+
+pub fn Record.move_in(edit self, lease: Lease, quarter: Size) {
+  @status = :housed(lease)
+  @end_search(:rehoused(Move { quarter, lease }))
+}
+
+pub fn Record.leave(edit self, departure: Departure) {
+  @status = :left(departure)
+  @end_search(:left(departure))
+}
+
+// A seeker with no history is a newcomer, who has no displacement to close.
+fn Record.end_search(edit self, outcome: Outcome) {
+  if @history.size > 0 { @history[@history.size - 1].outcome = outcome }
 }
 
 // Says whether the building is one that this kind of tenant can use, whatever the rent.

@@ -10,7 +10,7 @@ func homes(x int32, units uint16, baseRent uint32) Parcel {
 	return Parcel{At: Point{X: x}, Building: Building{Use: Homes, Units: units, BaseRent: baseRent}}
 }
 
-var rules = Rules{LeaseQuarters: 4}
+var rules = Rules{LeaseQuarters: 4, Patience: 1}
 
 var promenade = Work{Influence: Influence{Lift: 50, Reach: 200}, Opens: 1}
 
@@ -120,7 +120,7 @@ func TestOneTenantRenewsAndAnotherIsPricedOut(t *testing.T) {
 	must(d.Advance())
 	wantEqual[Status](t, must(d.Tenants())[stays], Housed{Lease{0, 0, 1500, 6}})
 	wantEqual(t, must(d.Displacements()), []Displacement{
-		{Tenant: goes, Quarter: 2, Lease: Lease{0, 1, 800, 2}, Appeal: 50, Cause: PricedOut{1500}},
+		{Tenant: goes, Quarter: 2, Lease: Lease{0, 1, 800, 2}, Appeal: 50, Cause: PricedOut{1500}, Outcome: StillSearching{}},
 	})
 }
 
@@ -131,4 +131,26 @@ func TestACapIsSetAndLifted(t *testing.T) {
 	wantError(t, d.LiftCap(0), nil)
 	wantEqual(t, must(d.Parcels())[0], ParcelReport{Units: 1, AskingRent: 1000})
 	wantError(t, d.SetCap(1, 700), ErrUnknownParcel)
+}
+
+func TestSeekersAreRehousedOrLeave(t *testing.T) {
+	inland := Parcel{Building: Building{Use: Workspace, Units: 1, BaseRent: 100}}
+	quay := Parcel{HasWaterAccess: true, Building: Building{Use: Workspace, Units: 1, BaseRent: 200}}
+	d := newDistrict(t, homes(0, 2, 1000), homes(500, 1, 700), inland, quay)
+	must(d.AddResident(Tenant{Household, 1000}, Tenancy{0, 900, 1}))
+	must(d.AddResident(Tenant{Household, 1000}, Tenancy{0, 900, 1}))
+	must(d.AddSeeker(Tenant{Boatyard, 1000}))
+	must(d.AddSeeker(Tenant{Boatyard, 1000}))
+	wantError(t, d.AddWork(promenade), nil)
+	must(d.Advance())
+	wantEqual[Status](t, must(d.Tenants())[1], Searching{Quarters: 1})
+	wantEqual(t, must(d.Advance()), Summary{Quarter: 2, Housed: 2, Left: 2, VacantUnits: 3})
+
+	lease, left := Lease{1, 0, 700, 5}, Left{Quarter: 2, Reason: NothingAffordable, CheapestRent: 1500}
+	wantEqual(t, must(d.Tenants()), []Status{
+		Housed{lease}, left, Housed{Lease{3, 0, 300, 5}}, Left{Quarter: 2, Reason: NothingSuitable},
+	})
+	history := must(d.Displacements())
+	wantEqual[Outcome](t, history[0].Outcome, Rehoused{Quarter: 1, Lease: lease})
+	wantEqual[Outcome](t, history[1].Outcome, left)
 }

@@ -12,6 +12,7 @@ type Displacement struct {
 	Lease   Lease // the one that wasn't renewed
 	Appeal  int64 // of its parcel at the time
 	Cause   Cause
+	Outcome Outcome
 }
 
 func displacementFromC(d *C.waterfront_Displacement) Displacement {
@@ -21,6 +22,7 @@ func displacementFromC(d *C.waterfront_Displacement) Displacement {
 		Lease:   leaseFromC(&d.lease),
 		Appeal:  int64(d.appeal),
 		Cause:   causeFromC(&d.cause),
+		Outcome: outcomeFromC(&d.outcome),
 	}
 }
 
@@ -38,4 +40,35 @@ func causeFromC(c *C.waterfront_Cause) Cause {
 		return PricedOut{int64(*(*C.int64_t)(unsafe.Pointer(&c.anon0)))}
 	}
 	panic("waterfront: the wrapper doesn't know this cause")
+}
+
+// An Outcome is what came of the search that followed a displacement. It's one of StillSearching,
+// Rehoused and Left.
+type Outcome interface{ isOutcome() }
+
+// StillSearching is the outcome until the search ends.
+type StillSearching struct{}
+
+// Rehoused means that the tenant found another unit in the district.
+type Rehoused struct {
+	Quarter int
+	Lease   Lease // as it was signed
+}
+
+func (StillSearching) isOutcome() {}
+func (Rehoused) isOutcome()       {}
+func (Left) isOutcome()           {}
+
+func outcomeFromC(o *C.waterfront_Outcome) Outcome {
+	payload := unsafe.Pointer(&o.anon0)
+	switch o.kind {
+	case C.waterfront_Outcome_still_searching:
+		return StillSearching{}
+	case C.waterfront_Outcome_rehoused:
+		move := (*C.waterfront_Move)(payload)
+		return Rehoused{Quarter: int(move.quarter), Lease: leaseFromC(&move.lease)}
+	case C.waterfront_Outcome_left:
+		return leftFromC((*C.waterfront_Departure)(payload))
+	}
+	panic("waterfront: the wrapper doesn't know this outcome")
 }

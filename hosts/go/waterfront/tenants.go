@@ -64,7 +64,7 @@ func leaseFromC(l *C.waterfront_Lease) Lease {
 	return Lease{Parcel: ParcelID(l.parcel), Unit: int(l.unit), Rent: int64(l.rent), Ends: int(l.ends)}
 }
 
-// A Status says where a tenant is. It's one of Housed and Searching.
+// A Status says where a tenant is. It's one of Housed, Searching and Left.
 type Status interface{ isStatus() }
 
 // Housed is the status of a tenant who has a unit.
@@ -75,8 +75,32 @@ type Searching struct {
 	Quarters int // in which the search has found nothing
 }
 
+// Left is the status of a tenant who gave up its search, and has left the district for good.
+type Left struct {
+	Quarter      int
+	Reason       Shortage
+	CheapestRent int64 // among the vacancies that it could have used, if the reason is NothingAffordable
+}
+
+// A Shortage says why a search was given up, going by the vacancies at the seeker's last turn.
+type Shortage uint8
+
+const (
+	NothingSuitable   Shortage = C.waterfront_Shortage_nothing_suitable
+	NothingAffordable Shortage = C.waterfront_Shortage_nothing_affordable
+)
+
+func leftFromC(d *C.waterfront_Departure) Left {
+	left := Left{Quarter: int(d.quarter), Reason: Shortage(d.reason.kind)}
+	if left.Reason == NothingAffordable {
+		left.CheapestRent = int64(*(*C.int64_t)(unsafe.Pointer(&d.reason.anon0)))
+	}
+	return left
+}
+
 func (Housed) isStatus()    {}
 func (Searching) isStatus() {}
+func (Left) isStatus()      {}
 
 func statusFromC(s *C.waterfront_Status) Status {
 	payload := unsafe.Pointer(&s.anon0)
@@ -85,6 +109,8 @@ func statusFromC(s *C.waterfront_Status) Status {
 		return Housed{leaseFromC((*C.waterfront_Lease)(payload))}
 	case C.waterfront_Status_searching:
 		return Searching{int(*(*C.int64_t)(payload))}
+	case C.waterfront_Status_left:
+		return leftFromC((*C.waterfront_Departure)(payload))
 	}
 	panic("waterfront: the wrapper doesn't know this status")
 }

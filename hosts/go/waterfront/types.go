@@ -8,11 +8,13 @@ import "fmt"
 // Rules are the terms that apply to the whole district.
 type Rules struct {
 	LeaseQuarters uint16 // how long a new or renewed lease lasts; at least 1
+	Patience      uint16 // how many more quarters a seeker tries after the first, before it leaves
 }
 
 func (r Rules) toC() C.waterfront_Rules {
 	return C.waterfront_Rules{
 		lease_quarters: C.uint16_t(r.LeaseQuarters),
+		patience:       C.uint16_t(r.Patience),
 	}
 }
 
@@ -126,6 +128,7 @@ type Summary struct {
 	Quarter     int
 	Housed      int
 	Searching   int
+	Left        int
 	VacantUnits int
 }
 
@@ -134,6 +137,7 @@ func summaryFromC(s *C.waterfront_Summary) Summary {
 		Quarter:     int(s.quarter),
 		Housed:      int(s.housed),
 		Searching:   int(s.searching),
+		Left:        int(s.left),
 		VacantUnits: int(s.vacant_units),
 	}
 }

@@ -1,0 +1,83 @@
+// Matches seekers to vacancies.
+
+part of waterfront
+
+// A parcel that has a unit to let.
+type Offer { parcel: ParcelId, rent: Int }
+
+// Gives each seeker one turn, in which it takes the first offer that it can use and afford.
+fn District.match_seekers(edit self) {
+  var offers = @offers()
+  queue = @queue()
+  for turn, id in queue {
+    invariant @records.size == old @records.size
+    invariant every later in turn..queue.size { @records[queue[later]].status is :searching(_) }
+
+    Record { kind, budget, .. } = @records[id]
+    found = offers.find_where(offer => offer.rent <= budget and kind.can_use(@sites[offer.parcel]))
+    if found is some(at) {
+      parcel = offers[at].parcel
+      @move_in(id, parcel)
+      if @sites[parcel].vacant_unit() is none { offers.remove(at) }
+    } else {
+      @wait_or_leave(id, offers)
+    }
+  }
+}
+
+// Returns the seekers, starting with those who have searched longest. Ties go by id.
+fn District.queue(self) -> List<TenantId> {
+  claim every id in result { id < @records.size and @records[id].status is :searching(_) }
+  claim every i in 0..result.size, j in 0..i { result[i] != result[j] }
+
+  var seekers = List<TenantId>()
+  for id, record in @records {
+    invariant every seeker in seekers { seeker < id and @records[seeker].status is :searching(_) }
+    invariant every i in 0..seekers.size, j in 0..i { seekers[i] != seekers[j] }
+
+    if record.status is :searching(_) { seekers.push(id) }
+  }
+
+  seekers.sorted_by(id => -@records[id].quarters_searched())
+}
+
+// Returns the offers, starting with the most appealing. Ties go to the cheapest, and then by id.
+fn District.offers(self) -> List<Offer> {
+  var offers = List<Offer>()
+  for parcel, site in @sites {
+    if site.vacant_unit() is not none { offers.push(Offer { parcel, rent: site.asking_rent() }) }
+  }
+
+  offers.sorted_by(offer => (-@sites[offer.parcel].appeal, offer.rent))
+}
+
+fn District.move_in(edit self, id: TenantId, parcel: ParcelId) {
+  proved require id < @records.size and @records[id].status is :searching(_)
+  proved require parcel < @sites.size and @records[id].kind.can_use(@sites[parcel])
+
+  edit site = @sites[parcel]
+  unit = site.vacant_unit() else panic("an offer is withdrawn when its parcel is full")
+  ends = @quarter + @rules.lease_quarters
+  site.occupants[unit] = id
+  @records[id].move_in(Lease { parcel, unit, rent: site.asking_rent(), ends }, @quarter)
+}
+
+// Ends the turn of a seeker who could take none of the offers.
+fn District.wait_or_leave(edit self, id: TenantId, offers: [Offer]) {
+  edit record = @records[id]
+  quarters = record.quarters_searched()
+  if quarters < @rules.patience {
+    record.status = :searching(quarters + 1)
+    return
+  }
+
+  kind = record.kind
+  usable = offers.filter(offer => kind.can_use(@sites[offer.parcel]))
+  reason: Shortage = if usable.min_by(offer => offer.rent) is some(cheapest) {
+    :nothing_affordable(cheapest.rent)
+  } else {
+    :nothing_suitable
+  }
+
+  record.leave(Departure { quarter: @quarter, reason })
+}
