@@ -1,9 +1,9 @@
 // Advances a redeveloping harbor district a quarter at a time, and records who has to move and why.
 
-part district/matching, district/promises, district/quarter
+part district/matching, district/promises, district/quarter, district/rebuilding
 
 import ./district/appeal { Work }
-import ./district/parcels { Parcel, ParcelId, Site, TenantId, Use }
+import ./district/parcels { Parcel, ParcelId, Plan, Site, Stage, TenantId, Use }
 import ./district/tenants { Departure, Displacement, Lease, Record, Shortage, Status, Tenant }
 
 // The terms that apply to the whole district.
@@ -12,6 +12,8 @@ pub data Rules {
   lease_quarters: u16,
   // How many more quarters a seeker tries after the first. Then it leaves the district for good.
   patience: u16,
+  // Owners rebuild if a year of the extra rent is at least this percentage of the cost.
+  required_return: u16,
 }
 
 pub type District {
@@ -28,12 +30,19 @@ pub type District {
   claim boatyards_are_on_the_water(@records, @sites)
 
 // Why a call was refused. A call that's refused changes nothing.
-pub type Refusal = unknown_parcel | zero_quarters | unsuitable_parcel | no_vacant_unit
+pub type Refusal =
+  | unknown_parcel
+  | zero_quarters
+  | unsuitable_parcel
+  | no_vacant_unit
+  | already_rebuilding
 
 // The lease of a tenant who already lives or works in the district.
 pub data Tenancy { parcel: Int, rent: u32, quarters_left: u16 }
 
 pub data ParcelReport {
+  stage: Stage,
+  // During construction there are no units, and the use and the asking rent are the new building's.
   use: Use,
   units: Size,
   occupied: Size,
@@ -69,7 +78,7 @@ export fn District.add_resident(edit self, tenant: Tenant, tenancy: Tenancy) -> 
   parcel = @known_parcel(tenancy.parcel)
   if tenancy.quarters_left == 0 { fail :zero_quarters }
   if not tenant.kind.can_use(@sites[parcel]) { fail :unsuitable_parcel }
-  unit = @sites[parcel].vacant_unit() else fail :no_vacant_unit
+  unit = @sites[parcel].unit_to_let() else fail :no_vacant_unit
 
   id = @records.size
   lease = Lease { parcel, unit, rent: tenancy.rent, ends: @quarter + tenancy.quarters_left }
@@ -89,12 +98,24 @@ export fn District.set_cap(edit self, parcel: Int, cap: u32?) fails Refusal {
   @sites[id].cap = cap
 }
 
+// Says what a parcel's owner would build, in place of any plan that hasn't been started.
+export fn District.set_plan(edit self, parcel: Int, plan: Plan) fails Refusal {
+  claim if fails { identical(self, old self) }
+
+  id = @known_parcel(parcel)
+  if plan.quarters == 0 { fail :zero_quarters }
+  if @sites[id].is_rebuilding() { fail :already_rebuilding }
+  @sites[id].stage = :planned(plan)
+}
+
 // Plays the next quarter.
 export fn District.advance(edit self) -> Summary {
   @quarter += 1
+  @finish_construction()
   @open_works()
   @renew_leases()
   @match_seekers()
+  @start_rebuilding()
   @summary()
 }
 
@@ -114,8 +135,9 @@ export fn District.tenants(self) -> List<Status> { @records.map(record => record
 // Returns each parcel's state, in the order of their ids.
 export fn District.parcels(self) -> List<ParcelReport> {
   @sites.map(site => ParcelReport {
+    stage: site.stage,
     use: site.building.use,
-    units: site.building.units,
+    units: site.occupants.size,
     occupied: site.occupants.size - site.vacancies(),
     rent_roll: @rent_roll(site),
     appeal: site.appeal,

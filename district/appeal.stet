@@ -16,7 +16,7 @@ pub data Work {
   at: Point,
   influence: Influence,
   // The quarter in which it opens. If that has passed, it opens in the next one.
-  opens: u32,
+  opens: Int,
 }
 
 // Returns the percentage that a work adds to rents at a place.

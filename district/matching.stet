@@ -18,7 +18,7 @@ fn District.match_seekers(edit self) {
     if found is some(at) {
       parcel = offers[at].parcel
       @move_in(id, parcel)
-      if @sites[parcel].vacant_unit() is none { offers.remove(at) }
+      if @sites[parcel].unit_to_let() is none { offers.remove(at) }
     } else {
       @wait_or_leave(id, offers)
     }
@@ -45,7 +45,7 @@ fn District.queue(self) -> List<TenantId> {
 fn District.offers(self) -> List<Offer> {
   var offers = List<Offer>()
   for parcel, site in @sites {
-    if site.vacant_unit() is not none { offers.push(Offer { parcel, rent: site.asking_rent() }) }
+    if site.unit_to_let() is not none { offers.push(Offer { parcel, rent: site.asking_rent() }) }
   }
 
   offers.sorted_by(offer => (-@sites[offer.parcel].appeal, offer.rent))
@@ -56,7 +56,7 @@ fn District.move_in(edit self, id: TenantId, parcel: ParcelId) {
   proved require parcel < @sites.size and @records[id].kind.can_use(@sites[parcel])
 
   edit site = @sites[parcel]
-  unit = site.vacant_unit() else panic("an offer is withdrawn when its parcel is full")
+  unit = site.unit_to_let() else panic("an offer is withdrawn when its parcel is full")
   ends = @quarter + @rules.lease_quarters
   site.occupants[unit] = id
   @records[id].move_in(Lease { parcel, unit, rent: site.asking_rent(), ends }, @quarter)

@@ -1,6 +1,6 @@
 // Parcels, the buildings on them and the rents that their owners ask.
 
-import ./appeal { Point, market_rent }
+import ./appeal { Influence, Point, market_rent }
 
 // A parcel's position in the list that the district was made from.
 pub type ParcelId = Size
@@ -20,6 +20,24 @@ pub data Building {
 
 pub data Parcel { at: Point, has_water_access: Bool, building: Building }
 
+// What a parcel's owner would build, if it paid.
+pub data Plan {
+  building: Building,
+  cost: u64,
+  // The time from demolition to opening. It can't be 0.
+  quarters: u16,
+  // What the finished building does for the appeal of its surroundings, its own parcel included.
+  influence: Influence,
+}
+
+pub type Stage =
+  | settled
+  | planned(Plan)
+  // No lease is signed or renewed, and the building comes down when the last one has ended.
+  | clearing(Plan)
+  // It holds the quarter in which the new building opens.
+  | under_construction(Size)
+
 // A parcel as it is now.
 pub data Site {
   at: Point,
@@ -29,6 +47,7 @@ pub data Site {
   occupants: List<TenantId?>,
   appeal: Int = 0,
   cap: u32? = none,
+  stage: Stage = :settled,
 }
 
 pub fn Site.new(parcel: Parcel) -> Site {
@@ -36,12 +55,27 @@ pub fn Site.new(parcel: Parcel) -> Site {
   Site { at, has_water_access, building, occupants: List.filled(building.units, none) }
 }
 
-pub fn Site.vacant_unit(self) -> Size? { @occupants.find_where(occupant => occupant is none) }
+pub fn Site.is_rebuilding(self) -> Bool { @stage is :clearing(_) | :under_construction(_) }
+
+// Returns the first vacant unit, unless the parcel is being rebuilt.
+pub fn Site.unit_to_let(self) -> Size? {
+  if @is_rebuilding() { none } else { @occupants.find_where(occupant => occupant is none) }
+}
 
 pub fn Site.vacancies(self) -> Size { @occupants.count(occupant => occupant is none) }
 
 // Returns the rent of a lease that's signed or renewed now.
-pub fn Site.asking_rent(self) -> Int {
-  rent = market_rent(@building.base_rent, @appeal)
+pub fn Site.asking_rent(self) -> Int { @rent_in(@building) }
+
+// Returns what a unit would be let for, if this building stood here now.
+pub fn Site.rent_in(self, building: Building) -> Int {
+  rent = market_rent(building.base_rent, @appeal)
   if @cap is some(cap) { min(rent, cap) } else { rent }
+}
+
+pub fn Site.finish_if_ready(edit self, now: Size) {
+  if @stage is :under_construction(ready) and ready <= now {
+    @occupants.grow_by(@building.units, none)
+    @stage = :settled
+  }
 }

@@ -42,6 +42,7 @@ pub type Outcome = still_searching | rehoused(Move) | left(Departure)
 pub type Cause =
   // It holds the rent that was asked, which was over the tenant's budget.
   | priced_out(Int)
+  | rebuilding
 
 // One loss of a unit.
 pub data Displacement {
@@ -66,6 +67,7 @@ pub data Record {
 
 // Says why the tenant can't renew its lease on this site, or returns none if it can.
 pub fn Record.obstacle_to_renewal(self, site: Site) -> Cause? {
+  if site.is_rebuilding() { return :rebuilding }
   rent = site.asking_rent()
   if rent > @budget { :priced_out(rent) } else { none }
 }

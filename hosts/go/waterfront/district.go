@@ -117,6 +117,17 @@ func (d *District) setCap(parcel ParcelID, rent C.waterfront_U32OrNone) error {
 	})
 }
 
+// SetPlan says what a parcel's owner would build, in place of any plan that hasn't been started.
+func (d *District) SetPlan(parcel ParcelID, plan Plan) error {
+	if err := plan.Building.Use.check(); err != nil {
+		return err
+	}
+	arg := plan.toC()
+	return d.callOrRefuse(func(result *C.waterfront_NothingOrRefusal) tryStatus {
+		return C.waterfront_try_District_set_plan(d.heap, d.handle, C.int64_t(parcel), &arg, result)
+	})
+}
+
 // Advance plays the next quarter.
 func (d *District) Advance() (Summary, error) {
 	var result C.waterfront_Summary

@@ -10,7 +10,7 @@ func homes(x int32, units uint16, baseRent uint32) Parcel {
 	return Parcel{At: Point{X: x}, Building: Building{Use: Homes, Units: units, BaseRent: baseRent}}
 }
 
-var rules = Rules{LeaseQuarters: 4, Patience: 1}
+var rules = Rules{LeaseQuarters: 4, Patience: 1, RequiredReturn: 10}
 
 var promenade = Work{Influence: Influence{Lift: 50, Reach: 200}, Opens: 1}
 
@@ -153,4 +153,26 @@ func TestSeekersAreRehousedOrLeave(t *testing.T) {
 	history := must(d.Displacements())
 	wantEqual[Outcome](t, history[0].Outcome, Rehoused{Quarter: 1, Lease: lease})
 	wantEqual[Outcome](t, history[1].Outcome, left)
+}
+
+func TestAParcelIsRebuiltOnceItPays(t *testing.T) {
+	d := newDistrict(t, homes(0, 1, 1000))
+	must(d.AddResident(Tenant{Household, 1000}, Tenancy{0, 1000, 3}))
+	studios := Plan{Building{Workspace, 3, 2000}, 200_001, 2, Influence{Lift: 20, Reach: 50}}
+	wantError(t, d.SetPlan(0, Plan{Building: Building{Use: 9}}), ErrUnknownConstant)
+	wantError(t, d.SetPlan(0, studios), nil)
+	nextQuarter := func() ParcelReport {
+		must(d.Advance())
+		return must(d.Parcels())[0]
+	}
+	wantEqual(t, nextQuarter().Stage, Planned)
+
+	studios.Cost--
+	wantError(t, d.SetPlan(0, studios), nil)
+	wantEqual(t, nextQuarter().Stage, Clearing)
+	wantError(t, d.SetPlan(0, studios), ErrAlreadyRebuilding)
+	wantEqual(t, nextQuarter(), ParcelReport{Stage: UnderConstruction, Opens: 5, Use: Workspace, AskingRent: 2000})
+	wantEqual[Cause](t, must(d.Displacements())[0].Cause, Rebuilding{})
+	nextQuarter()
+	wantEqual(t, nextQuarter(), ParcelReport{Stage: Settled, Use: Workspace, Units: 3, Appeal: 20, AskingRent: 2400})
 }

@@ -17,11 +17,12 @@ var (
 
 // A call that's refused with one of these changes nothing.
 var (
-	ErrUnknownConstant  = errors.New("waterfront: unknown constant")
-	ErrUnknownParcel    = errors.New("waterfront: there's no such parcel")
-	ErrZeroQuarters     = errors.New("waterfront: a period has to last at least one quarter")
-	ErrUnsuitableParcel = errors.New("waterfront: this kind of tenant can't use the parcel")
-	ErrNoVacantUnit     = errors.New("waterfront: the parcel has no unit to let")
+	ErrUnknownConstant   = errors.New("waterfront: unknown constant")
+	ErrUnknownParcel     = errors.New("waterfront: there's no such parcel")
+	ErrZeroQuarters      = errors.New("waterfront: a period has to last at least one quarter")
+	ErrUnsuitableParcel  = errors.New("waterfront: this kind of tenant can't use the parcel")
+	ErrNoVacantUnit      = errors.New("waterfront: the parcel has no unit to let")
+	ErrAlreadyRebuilding = errors.New("waterfront: the parcel is already being rebuilt")
 )
 
 // refusalFromC reads the union of a result that has failed.
@@ -35,6 +36,8 @@ func refusalFromC(payload unsafe.Pointer) error {
 		return ErrUnsuitableParcel
 	case C.waterfront_Refusal_no_vacant_unit:
 		return ErrNoVacantUnit
+	case C.waterfront_Refusal_already_rebuilding:
+		return ErrAlreadyRebuilding
 	}
 	panic("waterfront: the wrapper doesn't know this refusal")
 }

@@ -26,18 +26,24 @@ func displacementFromC(d *C.waterfront_Displacement) Displacement {
 	}
 }
 
-// A Cause says why a lease wasn't renewed. It's PricedOut.
+// A Cause says why a lease wasn't renewed. It's one of PricedOut and Rebuilding.
 type Cause interface{ isCause() }
 
 // PricedOut means that the owner asked for more than the tenant's budget.
 type PricedOut struct{ AskingRent int64 }
 
-func (PricedOut) isCause() {}
+// Rebuilding means that the owner was clearing the building.
+type Rebuilding struct{}
+
+func (PricedOut) isCause()  {}
+func (Rebuilding) isCause() {}
 
 func causeFromC(c *C.waterfront_Cause) Cause {
 	switch c.kind {
 	case C.waterfront_Cause_priced_out:
 		return PricedOut{int64(*(*C.int64_t)(unsafe.Pointer(&c.anon0)))}
+	case C.waterfront_Cause_rebuilding:
+		return Rebuilding{}
 	}
 	panic("waterfront: the wrapper doesn't know this cause")
 }

@@ -3,18 +3,23 @@ package waterfront
 // #include "lib/waterfront.h"
 import "C"
 
-import "fmt"
+import (
+	"fmt"
+	"unsafe"
+)
 
 // Rules are the terms that apply to the whole district.
 type Rules struct {
-	LeaseQuarters uint16 // how long a new or renewed lease lasts; at least 1
-	Patience      uint16 // how many more quarters a seeker tries after the first, before it leaves
+	LeaseQuarters  uint16 // how long a new or renewed lease lasts; at least 1
+	Patience       uint16 // how many more quarters a seeker tries after the first, before it leaves
+	RequiredReturn uint16 // the percentage of its cost that rebuilding must add to a year's rent
 }
 
 func (r Rules) toC() C.waterfront_Rules {
 	return C.waterfront_Rules{
-		lease_quarters: C.uint16_t(r.LeaseQuarters),
-		patience:       C.uint16_t(r.Patience),
+		lease_quarters:  C.uint16_t(r.LeaseQuarters),
+		patience:        C.uint16_t(r.Patience),
+		required_return: C.uint16_t(r.RequiredReturn),
 	}
 }
 
@@ -88,15 +93,45 @@ func (i Influence) toC() C.waterfront_Influence {
 type Work struct {
 	At        Point
 	Influence Influence
-	Opens     uint32 // the quarter in which it opens, or the next one if that has passed
+	Opens     int // the quarter in which it opens, or the next one if that has passed
 }
 
 func (w Work) toC() C.waterfront_Work {
-	return C.waterfront_Work{at: w.At.toC(), influence: w.Influence.toC(), opens: C.uint32_t(w.Opens)}
+	return C.waterfront_Work{at: w.At.toC(), influence: w.Influence.toC(), opens: C.int64_t(w.Opens)}
 }
 
-// A ParcelReport is a parcel's state.
+// A Plan is what a parcel's owner would build, if it paid.
+type Plan struct {
+	Building  Building
+	Cost      uint64
+	Quarters  uint16    // from demolition to opening; at least 1
+	Influence Influence // of the finished building, on its own parcel too
+}
+
+func (p Plan) toC() C.waterfront_Plan {
+	return C.waterfront_Plan{
+		building:  p.Building.toC(),
+		cost:      C.uint64_t(p.Cost),
+		quarters:  C.uint16_t(p.Quarters),
+		influence: p.Influence.toC(),
+	}
+}
+
+// A Stage says how far a parcel's rebuilding has come.
+type Stage uint8
+
+const (
+	Settled           Stage = C.waterfront_Stage_settled  // there's no plan, or it has been carried out
+	Planned           Stage = C.waterfront_Stage_planned  // its plan doesn't pay yet
+	Clearing          Stage = C.waterfront_Stage_clearing // its leases are running out
+	UnderConstruction Stage = C.waterfront_Stage_under_construction
+)
+
+// A ParcelReport is a parcel's state. During construction there are no units, and the use and the
+// asking rent are the new building's.
 type ParcelReport struct {
+	Stage       Stage
+	Opens       int // the quarter in which the new building opens, if it's UnderConstruction
 	Use         Use
 	Units       int
 	Occupied    int
@@ -109,6 +144,7 @@ type ParcelReport struct {
 
 func parcelReportFromC(p *C.waterfront_ParcelReport) ParcelReport {
 	report := ParcelReport{
+		Stage:       Stage(p.stage.kind),
 		Use:         Use(p.use),
 		Units:       int(p.units),
 		Occupied:    int(p.occupied),
@@ -116,6 +152,9 @@ func parcelReportFromC(p *C.waterfront_ParcelReport) ParcelReport {
 		Appeal:      int64(p.appeal),
 		AskingRent:  int64(p.asking_rent),
 		IsProtected: bool(p.cap.is_some),
+	}
+	if report.Stage == UnderConstruction {
+		report.Opens = int(*(*C.int64_t)(unsafe.Pointer(&p.stage.anon0)))
 	}
 	if report.IsProtected {
 		report.Cap = uint32(p.cap.value)

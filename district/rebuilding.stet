@@ -1,0 +1,44 @@
+// Rebuilding: the owner's decision, the clearing of the old building and the work on the new one.
+
+part of waterfront
+
+const quarters_per_year = 4
+
+fn District.finish_construction(edit self) {
+  for parcel in 0..@sites.size { @sites[parcel].finish_if_ready(@quarter) }
+}
+
+fn District.start_rebuilding(edit self) {
+  for parcel in 0..@sites.size {
+    @give_notice_if_worthwhile(parcel)
+    @demolish_if_cleared(parcel)
+  }
+}
+
+fn District.give_notice_if_worthwhile(edit self, parcel: ParcelId) {
+  :planned(plan) = @sites[parcel].stage else return
+  site = @sites[parcel]
+  expected_roll = i128(site.rent_in(plan.building)) * plan.building.units
+  if is_worthwhile(expected_roll - @rent_roll(site), plan.cost, @rules.required_return) {
+    @sites[parcel].stage = :clearing(plan)
+  }
+}
+
+// Says whether a year of the extra rent is at least the required percentage of the cost.
+fn is_worthwhile(quarterly_gain: i128, cost: u64, required_return: u16) -> Bool {
+  quarterly_gain > 0 and quarterly_gain * quarters_per_year * 100 >= i128(cost) * required_return
+}
+
+fn District.demolish_if_cleared(edit self, parcel: ParcelId) {
+  edit site = @sites[parcel]
+  :clearing(plan) = site.stage else return
+  if site.occupants.any(occupant => occupant is not none) { return }
+
+  ready = @quarter + plan.quarters
+  site.occupants.clear()
+  site.building = plan.building
+  site.stage = :under_construction(ready)
+
+  // The finished building changes its surroundings just as a public work does.
+  @unopened_works.push(Work { at: site.at, influence: plan.influence, opens: ready })
+}
