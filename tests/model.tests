@@ -1,0 +1,280 @@
+// Compares the library with a slow, plain model that's written from README.md. The model shares the
+// library's data types, but calls none of its functions.
+
+import random
+import ../district/appeal { Influence, Point, Work }
+import ../district/parcels { Building, Parcel, Plan, Stage }
+import ../district/tenants {
+  Cause, Departure, Displacement, Kind, Lease, Move, Outcome, Shortage, Status, Tenant,
+}
+import ../waterfront { District, ParcelReport, Refusal, Rules, Summary, Tenancy }
+
+type Model {
+  rules: Rules,
+  parcels: List<Parcel>,
+  caps: List<u32?>,
+  stages: List<Stage>,
+  now: Int = 0,
+  works: List<Work> = [],
+  tenants: List<Tenant> = [],
+  statuses: List<Status> = [],
+  history: List<Displacement> = [],
+}
+
+fn Model.appeal(self, parcel: Int) -> Int {
+  place = @parcels[parcel].at
+  @works.filter(work => work.opens <= @now).sum(work => {
+    squared = Int(place.x - work.at.x).pow(2) + Int(place.y - work.at.y).pow(2)
+    var distance = 0
+    while (distance + 1).pow(2) <= squared { distance += 1 }
+    reach = Int(work.influence.reach)
+    if distance < reach { work.influence.lift * (reach - distance) / reach } else { 0 }
+  })
+}
+
+fn Model.rent(self, parcel: Int, building: Building) -> Int {
+  market = max(building.base_rent * (100 + @appeal(parcel)) / 100, 0)
+  if @caps[parcel] is some(cap) and cap < market { cap } else { market }
+}
+
+fn Model.asking(self, parcel: Int) -> Int { @rent(parcel, @parcels[parcel].building) }
+
+fn Model.leases(self, parcel: Int) -> List<Lease> {
+  @statuses.filter_map(status => if status is :housed(lease) and lease.parcel == parcel {
+    lease
+  } else {
+    none
+  })
+}
+
+fn Model.units(self, parcel: Int) -> Int {
+  if @stages[parcel] is :under_construction(_) { 0 } else { @parcels[parcel].building.units }
+}
+
+fn Model.free_unit(self, parcel: Int) -> Int? {
+  if @stages[parcel] is :clearing(_) { return none }
+  for unit in 0..@units(parcel) {
+    if @leases(parcel).all(lease => lease.unit != unit) { return unit }
+  }
+
+  none
+}
+
+fn suits(parcel: Parcel, kind: Kind) -> Bool {
+  (kind == :household) == (parcel.building.use == :homes)
+    and (kind != :boatyard or parcel.has_water_access)
+}
+
+fn Model.advance(edit self) {
+  @now += 1
+  for parcel in 0..@parcels.size {
+    if @stages[parcel] == :under_construction(@now) { @stages[parcel] = :settled }
+  }
+
+  for id in 0..@tenants.size { @renew(id) }
+  before = copy @statuses
+  for waited in reverse 0..=Int(@rules.patience) {
+    for id, status in before {
+      if status == :searching(waited) { @search(id, waited) }
+    }
+  }
+
+  for parcel in 0..@parcels.size { @rebuild(parcel) }
+}
+
+fn Model.renew(edit self, id: Int) {
+  :housed(lease) = @statuses[id] else return
+  if lease.ends != @now { return }
+  rent = @asking(lease.parcel)
+  is_clearing = @stages[lease.parcel] is :clearing(_)
+  if is_clearing or rent > @tenants[id].budget {
+    cause: Cause = if is_clearing { :rebuilding } else { :priced_out(rent) }
+    @history.push(Displacement {
+      tenant: id,
+      quarter: @now,
+      lease,
+      appeal: @appeal(lease.parcel),
+      cause,
+    })
+
+    @statuses[id] = :searching(0)
+  } else {
+    @statuses[id] = :housed(Lease { ..lease, rent, ends: @now + @rules.lease_quarters })
+  }
+}
+
+fn Model.search(edit self, id: Int, waited: Int) {
+  tenant = @tenants[id]
+  usable = List
+    .filled_by(@parcels.size, parcel => parcel)
+    .filter(parcel => suits(@parcels[parcel], tenant.kind) and @free_unit(parcel) is not none)
+  affordable = usable.filter(parcel => @asking(parcel) <= tenant.budget)
+
+  var outcome = Outcome.still_searching
+  if affordable.min_by(parcel => (-@appeal(parcel), @asking(parcel), parcel)) is some(parcel) {
+    unit = @free_unit(parcel) else panic("it's usable")
+    lease = Lease { parcel, unit, rent: @asking(parcel), ends: @now + @rules.lease_quarters }
+    @statuses[id] = :housed(lease)
+    outcome = :rehoused(Move { quarter: @now, lease })
+  } else if waited == @rules.patience {
+    lowest = usable.map(parcel => @asking(parcel)).min()
+    reason: Shortage = if lowest is some(rent) {
+      :nothing_affordable(rent)
+    } else {
+      :nothing_suitable
+    }
+
+    @statuses[id] = :left(Departure { quarter: @now, reason })
+    outcome = :left(Departure { quarter: @now, reason })
+  } else {
+    @statuses[id] = :searching(waited + 1)
+  }
+
+  for edit entry in @history {
+    if entry.tenant == id and entry.outcome == :still_searching { entry.outcome = outcome }
+  }
+}
+
+fn Model.rebuild(edit self, parcel: Int) {
+  if @stages[parcel] is :planned(plan) {
+    gain =
+      plan.building.units * @rent(parcel, plan.building) - @leases(parcel).sum(lease => lease.rent)
+    if gain > 0 and 400 * gain >= Int(plan.cost) * @rules.required_return {
+      @stages[parcel] = :clearing(plan)
+    }
+  }
+
+  if @stages[parcel] is :clearing(plan) and @leases(parcel).is_empty() {
+    opens = @now + plan.quarters
+    @parcels[parcel].building = plan.building
+    @works.push(Work { at: @parcels[parcel].at, influence: plan.influence, opens })
+    @stages[parcel] = :under_construction(opens)
+  }
+}
+
+fn Model.report(self, parcel: Int) -> ParcelReport {
+  ParcelReport {
+    stage: @stages[parcel],
+    use: @parcels[parcel].building.use,
+    units: @units(parcel),
+    occupied: @leases(parcel).size,
+    rent_roll: @leases(parcel).sum(lease => lease.rent),
+    appeal: @appeal(parcel),
+    asking_rent: @asking(parcel),
+    cap: @caps[parcel],
+  }
+}
+
+// The values are few and round, so that ties and exact fits are common.
+
+fn any_money(edit rng: random.Rng) -> u32 { u32(rng.below(7) * 50) }
+
+fn any_point(edit rng: random.Rng) -> Point {
+  Point { x: i32(rng.between(-2, 2) * 10), y: i32(rng.below(2) * 10) }
+}
+
+fn any_building(edit rng: random.Rng) -> Building {
+  Building {
+    use: if rng.chance(0.5) { :homes } else { :workspace },
+    units: u16(rng.below(4)),
+    base_rent: any_money(edit rng),
+  }
+}
+
+fn any_influence(edit rng: random.Rng) -> Influence {
+  Influence { lift: i16(rng.between(-2, 3) * 50), reach: u16(rng.below(4) * 20) }
+}
+
+// Makes one call on both, with arguments that the district has to accept unless the model refuses.
+fn take_any_step(edit district: District, edit model: Model, edit rng: random.Rng) {
+  parcel = rng.below(model.parcels.size)
+  tenant = Tenant { kind: Kind.all[rng.below(3)], budget: any_money(edit rng) }
+  match rng.below(12) {
+    0 | 1 => {
+      expect district.add_seeker(tenant) == model.tenants.size
+      model.tenants.push(tenant)
+      model.statuses.push(:searching(0))
+    }
+    2..=4 => {
+      tenancy = Tenancy { parcel, rent: any_money(edit rng), quarters_left: u16(rng.between(1, 4)) }
+      if not suits(model.parcels[parcel], tenant.kind) {
+        expect district.add_resident(tenant, tenancy) fails :unsuitable_parcel
+      } else if model.free_unit(parcel) is some(unit) {
+        expect district.add_resident(tenant, tenancy) == model.tenants.size
+        ends = model.now + tenancy.quarters_left
+        model.tenants.push(tenant)
+        model.statuses.push(:housed(Lease { parcel, unit, rent: tenancy.rent, ends }))
+      } else {
+        expect district.add_resident(tenant, tenancy) fails :no_vacant_unit
+      }
+    }
+    5 => {
+      opens = model.now + rng.between(-1, 3)
+      work = Work { at: any_point(edit rng), influence: any_influence(edit rng), opens }
+      district.add_work(work)
+      model.works.push(Work { ..work, opens: max(opens, model.now + 1) })
+    }
+    6 => {
+      cap: u32? = if rng.chance(0.5) { any_money(edit rng) } else { none }
+      district.set_cap(parcel, cap)
+      model.caps[parcel] = cap
+    }
+    7 => {
+      plan = Plan {
+        building: any_building(edit rng),
+        cost: u64(rng.below(8) * 2000),
+        quarters: u16(rng.between(1, 3)),
+        influence: any_influence(edit rng),
+      }
+
+      if model.stages[parcel] is :settled | :planned(_) {
+        district.set_plan(parcel, plan)
+        model.stages[parcel] = :planned(plan)
+      } else {
+        expect district.set_plan(parcel, plan) fails :already_rebuilding
+      }
+    }
+    else => {
+      model.advance()
+      expect district.advance() == Summary {
+        quarter: model.now,
+        housed: model.statuses.count(status => status is :housed(_)),
+        searching: model.statuses.count(status => status is :searching(_)),
+        left: model.statuses.count(status => status is :left(_)),
+        vacant_units: List
+          .filled_by(model.parcels.size, id => model.units(id) - model.leases(id).size)
+          .sum(),
+      }
+    }
+  }
+}
+
+test "the library agrees with a plain model after every call" (seed: u64) {
+  var rng = random.new(seed)
+  rules = Rules {
+    lease_quarters: u16(rng.between(1, 4)),
+    patience: u16(rng.below(3)),
+    required_return: u16(rng.below(3) * 10),
+  }
+
+  var parcels = List<Parcel>()
+  for _ in 0..rng.between(1, 6) {
+    at = any_point(edit rng)
+    parcels.push(Parcel { at, has_water_access: rng.chance(0.5), building: any_building(edit rng) })
+  }
+
+  var district = District(rules, parcels)
+  var model = Model {
+    rules,
+    parcels,
+    caps: List.filled(parcels.size, none),
+    stages: List.filled(parcels.size, Stage.settled),
+  }
+
+  for _ in 0..80 {
+    take_any_step(edit district, edit model, edit rng)
+    expect district.tenants() == model.statuses
+    expect district.displacements() == model.history
+    expect district.parcels() == List.filled_by(parcels.size, parcel => model.report(parcel))
+  }
+}
