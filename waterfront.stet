@@ -28,6 +28,17 @@ pub type District {
   claim leases_are_honored(@records, @sites)
   claim occupants_have_leases(@records, @sites)
   claim boatyards_are_on_the_water(@records, @sites)
+  claim every record in @records { history_is_up_to_date(record) }
+  claim every site in @sites {
+    if site.stage is :under_construction(_) { site.occupants.size == 0 }
+  }
+  claim every pub method { has_same_shoreline(old @sites, @sites) }
+  claim every pub method except [set_cap] { has_same_caps(old @sites, @sites) }
+  claim every pub method {
+    @records.size >= old @records.size and every id, before in old @records {
+      is_treated_fairly(id, before, @records[id], @quarter, old @sites)
+    }
+  }
 
 // Why a call was refused. A call that's refused changes nothing.
 pub type Refusal =
@@ -59,12 +70,22 @@ pub data ParcelReport {
 pub data Summary { quarter: Size, housed: Size, searching: Size, left: Size, vacant_units: Size }
 
 export fn District.new(rules: Rules, parcels: [Parcel]) -> District fails Refusal {
+  claim fails == (rules.lease_quarters == 0)
+  claim if succeeds {
+    result.sites.size == parcels.size and every id, parcel in parcels {
+      result.sites[id].has_water_access == parcel.has_water_access
+    }
+  }
+
   if rules.lease_quarters == 0 { fail :zero_quarters }
   District { rules, sites: parcels.map(parcel => Site(parcel)) }
 }
 
 // Adds a tenant who starts looking for a unit in the next quarter.
 export fn District.add_seeker(edit self, tenant: Tenant) -> TenantId {
+  claim result == old @records.size
+  claim @records == old @records + [Record { kind: tenant.kind, budget: tenant.budget }]
+
   @records.push(Record { kind: tenant.kind, budget: tenant.budget })
   @records.size - 1
 }
@@ -74,6 +95,16 @@ export fn District.add_seeker(edit self, tenant: Tenant) -> TenantId {
 export fn District.add_resident(edit self, tenant: Tenant, tenancy: Tenancy) -> TenantId
     fails Refusal {
   claim if fails { identical(self, old self) }
+  claim if succeeds {
+    result == old @records.size
+      and @records.size == result + 1
+      and @records[result].kind == tenant.kind
+      and @records[result].budget == tenant.budget
+      and @records[result].status is :housed(signed)
+      and signed.parcel == tenancy.parcel
+      and signed.rent == tenancy.rent
+      and signed.ends == @quarter + tenancy.quarters_left
+  }
 
   parcel = @known_parcel(tenancy.parcel)
   if tenancy.quarters_left == 0 { fail :zero_quarters }
@@ -93,6 +124,7 @@ export fn District.add_work(edit self, work: Work) { @unopened_works.push(work) 
 // protection. A lease that's running keeps its rent.
 export fn District.set_cap(edit self, parcel: Int, cap: u32?) fails Refusal {
   claim if succeeds { @sites[parcel].cap == cap } else { identical(self, old self) }
+  claim every other, site in old @sites { other == parcel or @sites[other].cap == site.cap }
 
   id = @known_parcel(parcel)
   @sites[id].cap = cap
@@ -110,6 +142,11 @@ export fn District.set_plan(edit self, parcel: Int, plan: Plan) fails Refusal {
 
 // Plays the next quarter.
 export fn District.advance(edit self) -> Summary {
+  claim @quarter == old @quarter + 1
+
+  // No renewal is skipped, so a rent that's above its cap can't outlast its lease.
+  claim every record in @records { is_not_overdue(record, @quarter) }
+
   @quarter += 1
   @finish_construction()
   @open_works()
@@ -130,7 +167,12 @@ export fn District.summary(self) -> Summary {
 }
 
 // Returns each tenant's status, in the order of their ids.
-export fn District.tenants(self) -> List<Status> { @records.map(record => record.status) }
+export fn District.tenants(self) -> List<Status> {
+  claim result.size == @records.size
+    and every id, record in @records { result[id] == record.status }
+
+  @records.map(record => record.status)
+}
 
 // Returns each parcel's state, in the order of their ids.
 export fn District.parcels(self) -> List<ParcelReport> {
@@ -148,6 +190,8 @@ export fn District.parcels(self) -> List<ParcelReport> {
 
 // Returns every displacement so far, by quarter and then by tenant.
 export fn District.displacements(self) -> List<Displacement> {
+  claim is_permutation(result, @records.flat_map(record => record.history))
+
   @records.flat_map(record => record.history).sorted_by(displacement => displacement.quarter)
 }
 

@@ -5,13 +5,43 @@ part of waterfront
 // A parcel that has a unit to let.
 type Offer { parcel: ParcelId, rent: Int }
 
+spec fn are_current(offers: [Offer], sites: [Site]) -> Bool {
+  every offer in offers {
+    offer.parcel < sites.size and offer.rent == sites[offer.parcel].asking_rent()
+  }
+}
+
 // Gives each seeker one turn, in which it takes the first offer that it can use and afford.
 fn District.match_seekers(edit self) {
+  claim @records.size == old @records.size and @quarter == old @quarter
+  claim has_same_terms(old @sites, @sites)
+  claim every id, before in old @records {
+    is_treated_fairly(id, before, @records[id], @quarter, old @sites)
+      and if before.status is :searching(_) {
+        is_not_overdue(@records[id], @quarter)
+      } else {
+        identical(@records[id], before)
+      }
+  }
+
   var offers = @offers()
   queue = @queue()
   for turn, id in queue {
-    invariant @records.size == old @records.size
-    invariant every later in turn..queue.size { @records[queue[later]].status is :searching(_) }
+    invariant @records.size == old @records.size and @quarter == old @quarter
+    invariant has_same_terms(old @sites, @sites)
+    invariant are_current(offers, old @sites)
+    invariant every later in turn..queue.size {
+      identical(@records[queue[later]], (old @records)[queue[later]])
+    }
+
+    invariant every other, before in old @records {
+      is_treated_fairly(other, before, @records[other], @quarter, old @sites)
+        and if before.status is :searching(_) {
+          is_not_overdue(@records[other], @quarter)
+        } else {
+          identical(@records[other], before)
+        }
+    }
 
     Record { kind, budget, .. } = @records[id]
     found = offers.find_where(offer => offer.rent <= budget and kind.can_use(@sites[offer.parcel]))
@@ -43,8 +73,12 @@ fn District.queue(self) -> List<TenantId> {
 
 // Returns the offers, starting with the most appealing. Ties go to the cheapest, and then by id.
 fn District.offers(self) -> List<Offer> {
+  claim are_current(result, @sites)
+
   var offers = List<Offer>()
   for parcel, site in @sites {
+    invariant are_current(offers, @sites)
+
     if site.unit_to_let() is not none { offers.push(Offer { parcel, rent: site.asking_rent() }) }
   }
 

@@ -3,6 +3,10 @@
 part of waterfront
 
 fn District.open_works(edit self) {
+  claim identical(@records, old @records) and @quarter == old @quarter
+  claim has_same_caps(old @sites, @sites)
+  claim every parcel, site in @sites { site.stage == (old @sites)[parcel].stage }
+
   now = @quarter
   for work in @unopened_works {
     if work.opens > now { continue }
@@ -13,7 +17,28 @@ fn District.open_works(edit self) {
 }
 
 fn District.renew_leases(edit self) {
-  for id in 0..@records.size { @renew_if_due(id) }
+  claim @records.size == old @records.size and @quarter == old @quarter
+  claim has_same_terms(old @sites, @sites)
+  claim every id, before in old @records {
+    is_treated_fairly(id, before, @records[id], @quarter, old @sites)
+      and is_not_overdue(@records[id], @quarter)
+      and if before.status is not :housed(_) { identical(@records[id], before) }
+  }
+
+  for id in 0..@records.size {
+    invariant @records.size == old @records.size and @quarter == old @quarter
+    invariant has_same_terms(old @sites, @sites)
+    invariant every later in id..@records.size { identical(@records[later], (old @records)[later]) }
+    invariant every done in 0..id {
+      is_treated_fairly(done, (old @records)[done], @records[done], @quarter, old @sites)
+        and is_not_overdue(@records[done], @quarter)
+        and if (old @records)[done].status is not :housed(_) {
+          identical(@records[done], (old @records)[done])
+        }
+    }
+
+    @renew_if_due(id)
+  }
 }
 
 // Renews a lease that has ended, or else displaces its tenant.

@@ -5,10 +5,19 @@ part of waterfront
 const quarters_per_year = 4
 
 fn District.finish_construction(edit self) {
+  claim identical(@records, old @records) and @quarter == old @quarter
+  claim has_same_caps(old @sites, @sites)
+  claim every parcel, site in @sites {
+    if site.stage is :clearing(_) { site.stage == (old @sites)[parcel].stage }
+  }
+
   for parcel in 0..@sites.size { @sites[parcel].finish_if_ready(@quarter) }
 }
 
 fn District.start_rebuilding(edit self) {
+  claim identical(@records, old @records) and @quarter == old @quarter
+  claim has_same_caps(old @sites, @sites)
+
   for parcel in 0..@sites.size {
     @give_notice_if_worthwhile(parcel)
     @demolish_if_cleared(parcel)
