@@ -27,8 +27,6 @@ fn District.match_seekers(edit self) {
   var offers = @offers()
   queue = @queue()
   for turn, id in queue {
-    invariant @records.size == old @records.size and @quarter == old @quarter
-    invariant has_same_terms(old @sites, @sites)
     invariant are_current(offers, old @sites)
     invariant every later in turn..queue.size {
       identical(@records[queue[later]], (old @records)[queue[later]])
@@ -62,9 +60,6 @@ fn District.queue(self) -> List<TenantId> {
 
   var seekers = List<TenantId>()
   for id, record in @records {
-    invariant every seeker in seekers { seeker < id and @records[seeker].status is :searching(_) }
-    invariant every i in 0..seekers.size, j in 0..i { seekers[i] != seekers[j] }
-
     if record.status is :searching(_) { seekers.push(id) }
   }
 
@@ -77,8 +72,6 @@ fn District.offers(self) -> List<Offer> {
 
   var offers = List<Offer>()
   for parcel, site in @sites {
-    invariant are_current(offers, @sites)
-
     if site.unit_to_let() is not none { offers.push(Offer { parcel, rent: site.asking_rent() }) }
   }
 

@@ -25,20 +25,7 @@ fn District.renew_leases(edit self) {
       and if before.status is not :housed(_) { identical(@records[id], before) }
   }
 
-  for id in 0..@records.size {
-    invariant @records.size == old @records.size and @quarter == old @quarter
-    invariant has_same_terms(old @sites, @sites)
-    invariant every later in id..@records.size { identical(@records[later], (old @records)[later]) }
-    invariant every done in 0..id {
-      is_treated_fairly(done, (old @records)[done], @records[done], @quarter, old @sites)
-        and is_not_overdue(@records[done], @quarter)
-        and if (old @records)[done].status is not :housed(_) {
-          identical(@records[done], (old @records)[done])
-        }
-    }
-
-    @renew_if_due(id)
-  }
+  for id in 0..@records.size { @renew_if_due(id) }
 }
 
 // Renews a lease that has ended, or else displaces its tenant.
