@@ -1,0 +1,151 @@
+package waterfront
+
+import (
+	"math"
+	"math/rand/v2"
+	"sync"
+	"testing"
+)
+
+func TestSeveralGoroutinesShareADistrict(t *testing.T) {
+	const callers, rounds, units = 8, 50, 100
+	d := must(New(Rules{LeaseQuarters: 4, Patience: math.MaxUint16}, []Parcel{homes(0, units, 1000)}))
+	defer d.Close()
+
+	ids := make(chan TenantID, callers*rounds)
+	var group sync.WaitGroup
+	for range callers {
+		group.Add(1)
+		go func() {
+			defer group.Done()
+			for range rounds {
+				ids <- must(d.AddSeeker(Tenant{Household, 1000}))
+				must(d.Advance())
+				must(d.Tenants())
+			}
+		}()
+	}
+	group.Wait()
+	close(ids)
+
+	distinct := map[TenantID]bool{}
+	for id := range ids {
+		distinct[id] = true
+	}
+	wantEqual(t, len(distinct), callers*rounds)
+	wantEqual(t, must(d.Summary()), Summary{Quarter: callers * rounds, Housed: units, Searching: callers*rounds - units})
+}
+
+func TestTheLargestNumbersDoNotOverflow(t *testing.T) {
+	corner := Point{math.MinInt32, math.MaxInt32}
+	tower := Building{Homes, math.MaxUint16, math.MaxUint32}
+	strongest := Influence{math.MaxInt16, math.MaxUint16}
+	d := must(New(Rules{math.MaxUint16, math.MaxUint16, math.MaxUint16}, []Parcel{
+		{At: corner, Building: tower},
+		{At: Point{math.MaxInt32, math.MinInt32}, Building: tower},
+	}))
+	defer d.Close()
+	for range 100_000 {
+		wantError(t, d.AddWork(Work{corner, strongest, math.MinInt}), nil)
+	}
+	for range math.MaxUint16 {
+		must(d.AddSeeker(Tenant{Household, math.MaxUint32}))
+	}
+	wantError(t, d.SetPlan(0, Plan{tower, math.MaxUint64, math.MaxUint16, strongest}), nil)
+
+	wantEqual(t, must(d.Advance()), Summary{Quarter: 1, Housed: math.MaxUint16})
+	parcels := must(d.Parcels())
+	wantEqual(t, parcels[0].AskingRent, math.MaxUint32*(1+1000*math.MaxInt16))
+	wantEqual(t, parcels[0].Opens, 1+math.MaxUint16)
+	wantEqual(t, parcels[1].RentRoll, math.MaxUint32*math.MaxUint16)
+}
+
+// Plays ten years in a district the size of a city, and checks the rules on what Go is given.
+func TestALargeDistrictKeepsTheRules(t *testing.T) {
+	const side, units = 100, 20
+	random := rand.New(rand.NewPCG(1, 2))
+	parcels := make([]Parcel, side*side)
+	for id := range parcels {
+		building := Building{Use(random.IntN(2)), units, 800 + random.Uint32N(400)}
+		parcels[id] = Parcel{Point{int32(id % side * 30), int32(id / side * 30)}, id < 5*side, building}
+	}
+	d := newDistrict(t, parcels...)
+
+	var tenants []Tenant
+	caps := map[ParcelID]int64{}
+	for i, parcel := range parcels {
+		id, rent := ParcelID(i), parcel.Building.BaseRent
+		tenant := Tenant{Kind: Household}
+		if parcel.Building.Use == Workspace {
+			tenant.Kind = Workshop
+			if parcel.HasWaterAccess {
+				tenant.Kind = Boatyard
+			}
+		}
+		for range units - 1 {
+			tenant.Budget = rent + random.Uint32N(800)
+			tenants = append(tenants, tenant)
+			must(d.AddResident(tenant, Tenancy{id, rent, uint16(1 + random.IntN(4))}))
+		}
+		switch random.IntN(10) {
+		case 0:
+			caps[id] = int64(rent + 100)
+			wantError(t, d.SetCap(id, rent+100), nil)
+		case 1, 2:
+			wantError(t, d.SetPlan(id, Plan{Building{Homes, 30, 1200}, 1_000_000, 4, Influence{3, 100}}), nil)
+		case 3:
+			wantError(t, d.AddWork(Work{parcel.At, Influence{10, 200}, 1 + random.IntN(40)}), nil)
+		}
+	}
+
+	before := must(d.Tenants())
+	for quarter := 1; quarter <= 40; quarter++ {
+		must(d.Advance())
+		after := must(d.Tenants())
+		wantEqual(t, len(after), len(tenants))
+		isLet := make([][30]bool, len(parcels))
+		for id, status := range after {
+			if was, ok := before[id].(Housed); ok && was.Ends > quarter && status != before[id] {
+				t.Fatalf("tenant %d's lease was broken in quarter %d", id, quarter)
+			}
+			lease, ok := status.(Housed)
+			if !ok {
+				continue
+			}
+			limit, isProtected := caps[lease.Parcel]
+			isInland := tenants[id].Kind == Boatyard && !parcels[lease.Parcel].HasWaterAccess
+			if isLet[lease.Parcel][lease.Unit] || isInland || isProtected && lease.Rent > limit ||
+				lease.Rent > int64(tenants[id].Budget) {
+				t.Fatalf("tenant %d can't have %+v in quarter %d", id, lease, quarter)
+			}
+			isLet[lease.Parcel][lease.Unit] = true
+		}
+		before = after
+	}
+
+	// Everyone started with a unit, so everyone who left did so after a displacement.
+	left := 0
+	for _, displacement := range must(d.Displacements()) {
+		if _, ok := displacement.Outcome.(Left); ok {
+			left++
+		}
+	}
+	wantEqual(t, left, must(d.Summary()).Left)
+	if left == 0 {
+		t.Fatal("nobody left, so the test tried little")
+	}
+	t.Logf("%+v", must(d.Summary()))
+}
+
+func TestRunningOutOfMemoryClosesOnlyThatDistrict(t *testing.T) {
+	d, other := newDistrict(t), newDistrict(t)
+	d.heap.limit = 1 << 20
+	var err error
+	for i := 0; i < 1_000_000 && err == nil; i++ {
+		_, err = d.AddSeeker(Tenant{})
+	}
+	wantError(t, err, ErrStopped)
+	_, err = d.Advance()
+	wantError(t, err, ErrClosed)
+	wantEqual(t, must(other.Advance()), Summary{Quarter: 1})
+}
