@@ -13,3 +13,15 @@
 4. Every tenant occupies exactly one unit, is searching or is recorded as having left. No unit is let twice.
 5. Whenever I lose my unit, the history says when and why.
 6. I'm never signed up for a rent that's more than I can pay.
+
+## Other rules that a user would notice
+- A parcel has one use, and its units are all alike. For mixed use, put two parcels on one spot.
+- A cap is one amount for the parcel, and isn't adjusted when the parcel is rebuilt for another use.
+- Budgets never change, and an owner doesn't cut the rent of a vacant unit, so a street can stay empty.
+- A renewal can lower a rent as well as raise it.
+- A tenant takes the vacant unit with the lowest number.
+- Clearing can't be called off, even by a later cap, and the parcel takes no other plan until it has reopened.
+- Tenants who are displaced by rebuilding have no right to return, and no priority over other seekers.
+- A building's influence, like a work's, lasts for good, even if the parcel is rebuilt again.
+- `VacantUnits` includes the empty units of a building that's being cleared, though they aren't to let.
+- A newcomer who never finds a unit is recorded as having left, but has no displacement.

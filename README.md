@@ -1,6 +1,86 @@
 # Who Stays on the Waterfront
 
-A library, written in Stet and called from Go, that advances a redeveloping harbor district a quarter at a time.
+A library, written in Stet and called from Go, that advances a redeveloping harbor district a quarter at a time. You give it parcels, invented tenants, public works, building plans and rent caps. It gives back occupancy, rents and the history of each displacement. The map and the names stay with you.
+
+## Try it
+You need Stet, Go 1.23 or later, and a C compiler.
+
+```sh
+stet release waterfront.stet --lib c -o hosts/go/waterfront/lib
+cd hosts/go
+go run ./cmd/promenade
+go test ./...
+```
+
+The demo plays one harbor three ways: as it is, with a promenade, and with the promenade and rent caps. This is part of the second, where each parcel shows its let and total units, and a star marks new lofts:
+
+```text
+             ~~~~~~~~~~~~~~~~~~~~~~~~~~~~~~~~~~~~~~~~~~~~~~~~~~~~~~~~~~~  average rent
+The Quay     3/6* 0/2  6/6* 0/2  2/6* 0/2  0/6* 2/2  2/2  2/2  2/2  2/2   2337
+Net Lane     2/6  4/6  5/6  0/6  0/6  0/2  4/6  6/6  6/6  6/6  6/6  2/2   1282
+Gone: 12 of 220 households, 1 of 15 workshops, 12 of 22 boatyards. Displacements: 77.
+```
+
+## Call it from Go
+Once the library is built, add it to your module, with the path to this folder in place of DIR:
+
+```sh
+go mod edit -require harbor@v0.0.0 -replace harbor=DIR/hosts/go
+```
+
+```go
+package main
+
+import (
+	"fmt"
+	"log"
+
+	wf "harbor/waterfront"
+)
+
+func main() {
+	district, err := wf.New(wf.Rules{LeaseQuarters: 4, Patience: 1, RequiredReturn: 8}, []wf.Parcel{
+		{HasWaterAccess: true, Building: wf.Building{Use: wf.Workspace, Units: 1, BaseRent: 1800}},
+	})
+	check(err)
+	defer district.Close()
+
+	boatyard := wf.Tenant{Kind: wf.Boatyard, Budget: 2000}
+	_, err = district.AddResident(boatyard, wf.Tenancy{Parcel: 0, Rent: 1800, QuartersLeft: 3})
+	check(err)
+	promenade := wf.Work{At: wf.Point{X: 50}, Influence: wf.Influence{Lift: 40, Reach: 200}, Opens: 2}
+	check(district.AddWork(promenade))
+
+	for range 4 {
+		_, err = district.Advance()
+		check(err)
+	}
+	history, err := district.Displacements()
+	check(err)
+	for _, d := range history {
+		// Prints: 3 waterfront.PricedOut{AskingRent:2340} waterfront.Left
+		fmt.Printf("%d %#v %T\n", d.Quarter, d.Cause, d.Outcome)
+	}
+}
+
+func check(err error) {
+	if err != nil {
+		log.Fatal(err)
+	}
+}
+```
+
+| Call | What it does |
+|-|-|
+| `New`, `Close` | Make a district at quarter 0, and free it. Its parcels are fixed. |
+| `AddResident`, `AddSeeker` | Add a tenant who has a lease, or one who is looking. |
+| `AddWork`, `SetPlan` | Schedule a public work, or say what an owner would build. |
+| `SetCap`, `LiftCap` | Start or end a parcel's rent protection. |
+| `Advance` | Plays a quarter, and returns its totals. |
+| `Summary`, `Parcels`, `Tenants` | Return the totals, each parcel's occupancy and rents, and where each tenant is. |
+| `Displacements` | Returns who lost which lease, when, why, and what came of it. |
+
+You can make any of them between quarters, and from any goroutine.
 
 ## How a quarter goes
 Money is in whole units of your currency, rents and budgets are for one quarter, and distances are in meters. There's no chance in it, so the same calls always give the same district.
@@ -9,3 +89,19 @@ Money is in whole units of your currency, rents and budgets are for one quarter,
 2. **Renewal.** A lease that ends is renewed at the asking rent. If the parcel is being cleared, or that rent is over the tenant's budget, the tenant is displaced and starts searching at once.
 3. **Matching.** Seekers take turns, longest search first and then by id. Each takes the most appealing vacancy that it can use and afford, with ties going to the cheapest and then by id. Households need homes, workshops need workspace, and boatyards need workspace with water access. A seeker who finds nothing tries for `Patience` more quarters, and then leaves for good.
 4. **Rebuilding.** An owner with a plan compares the new building, fully let at today's appeal and under today's cap, with the rents that are being paid now. If there's a gain, and a year of it is at least `RequiredReturn` percent of the cost, the parcel starts *clearing*: no lease is signed or renewed. Once it's empty, which may be at once, construction starts.
+
+A district of 10,000 parcels and 190,000 tenants plays ten years in about three seconds.
+
+## What's proved
+These hold of the Stet library, for any calls in any order.
+
+- A tenant keeps its unit and its rent until its lease ends, and no quarter finishes with a renewal overdue.
+- Every lease that the library signs or renews is within the parcel's cap and the tenant's budget. Only the caller changes a cap. The rent that the caller gives for a resident is taken as it is.
+- A boatyard is never on a parcel without water access.
+- Every tenant is in exactly one unit that exists, is searching or has left. No unit has two tenants, no tenant is dropped, and one that has left never returns.
+- A tenant that loses its unit gets exactly one entry in the history, with the quarter, the lease and a cause: either the building was being cleared, or the entry names a rent that's over the budget and within the cap. Entries are never lost, and only an open search's outcome changes.
+
+## What's only tested
+The formulas above are tested against a plain model, on generated districts: appeal, the amount of a rent, who gets which vacancy, when and why a seeker gives up, the decision to rebuild, and the totals for parcels and the district. The Go wrapper is only tested too.
+
+Arithmetic overflow and three internal assumptions are checked at run time. It would take millions of the strongest works on one spot to overflow a rent. If a check fails or memory runs out, the call returns `ErrStopped` and that district is closed.
