@@ -102,6 +102,6 @@ These hold of the Stet library, for any calls in any order.
 - A tenant that loses its unit gets exactly one entry in the history, with the quarter, the lease and a cause: either the building was being cleared, or the entry names a rent that's over the budget and within the cap. Entries are never lost, and only an open search's outcome changes.
 
 ## What's only tested
-The formulas above are tested against a plain model, on generated districts: appeal, the amount of a rent, who gets which vacancy, when and why a seeker gives up, the decision to rebuild, and the totals for parcels and the district. The Go wrapper is only tested too.
+The formulas above are tested against a plain model, on generated districts: appeal, the amount of a rent, the length of a lease, who gets which vacancy, when and why a seeker gives up, the decision to rebuild, and the totals for parcels and the district. The Go wrapper is only tested too.
 
 Arithmetic overflow and three internal assumptions are checked at run time. It would take millions of the strongest works on one spot to overflow a rent. If a check fails or memory runs out, the call returns `ErrStopped` and that district is closed.

@@ -33,6 +33,7 @@ pub type District {
     if site.stage is :under_construction(_) { site.occupants.size == 0 }
   }
   claim every pub method { has_same_shoreline(old @sites, @sites) }
+  claim every pub method except [advance] { @quarter == old @quarter }
   claim every pub method except [set_cap] { has_same_caps(old @sites, @sites) }
   claim every pub method {
     @records.size >= old @records.size and every id, before in old @records {
@@ -142,7 +143,7 @@ export fn District.set_plan(edit self, parcel: Int, plan: Plan) fails Refusal {
 
 // Plays the next quarter.
 export fn District.advance(edit self) -> Summary {
-  claim @quarter == old @quarter + 1
+  claim @quarter == old @quarter + 1 and @records.size == old @records.size
 
   // No renewal is skipped, so a rent that's above its cap can't outlast its lease.
   claim every record in @records { is_not_overdue(record, @quarter) }
