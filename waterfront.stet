@@ -3,7 +3,7 @@
 part district/matching, district/promises, district/quarter, district/rebuilding
 
 import ./district/appeal { Work }
-import ./district/parcels { Parcel, ParcelId, Plan, Site, Stage, TenantId, Use }
+import ./district/parcels { Building, Parcel, ParcelId, Plan, Site, Stage, TenantId, Use }
 import ./district/tenants { Departure, Displacement, Lease, Record, Shortage, Status, Tenant }
 
 // The terms that apply to the whole district.
@@ -33,8 +33,16 @@ pub type District {
     if site.stage is :under_construction(_) { site.occupants.size == 0 }
   }
   claim every pub method { has_same_shoreline(old @sites, @sites) }
+  claim every pub method { @rules == old @rules }
   claim every pub method except [advance] { @quarter == old @quarter }
   claim every pub method except [set_cap] { has_same_caps(old @sites, @sites) }
+  claim every pub method {
+    every parcel, before in old @sites {
+      clears_only_if_it_pays(before, @sites[parcel], @rules)
+        and is_not_cleared_for_less(before, @sites[parcel])
+        and builds_only_what_was_planned(before, @sites[parcel])
+    }
+  }
   claim every pub method {
     @records.size >= old @records.size and every id, before in old @records {
       is_treated_fairly(id, before, @records[id], @quarter, old @sites)
@@ -147,6 +155,9 @@ export fn District.advance(edit self) -> Summary {
 
   // No renewal is skipped, so a rent that's above its cap can't outlast its lease.
   claim every record in @records { is_not_overdue(record, @quarter) }
+
+  // No plan that pays is kept waiting.
+  claim every parcel, before in old @sites { clears_if_it_pays(before, @sites[parcel], @rules) }
 
   @quarter += 1
   @finish_construction()

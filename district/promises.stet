@@ -132,3 +132,56 @@ spec fn is_told_why(id: Int, before: Record, after: Record, now: Int, sites: [Si
     :rebuilding => lease.parcel < sites.size and sites[lease.parcel].stage is :clearing(_)
   }
 }
+
+// What a building would earn in a quarter if it were fully let, at this site's appeal and cap.
+spec fn earnings(building: Building, site: Site) -> Int {
+  market = building.base_rent * max(100 + site.appeal, 0) / 100
+  building.units * if site.cap is some(cap) and cap < market { cap } else { market }
+}
+
+spec fn pays(plan: Plan, standing: Building, site: Site, rules: Rules) -> Bool {
+  yearly_gain = 4 * (earnings(plan.building, site) - earnings(standing, site))
+  yearly_gain > 0 and 100 * yearly_gain >= rules.required_return * plan.cost
+}
+
+// This and those below compare one parcel before and after a call. An empty building goes from
+// planned to under construction in one call, which counts as clearing too.
+spec fn starts_clearing(before: Site, after: Site) -> Bool {
+  after.stage is :clearing(_) | :under_construction(_) and before.stage is :settled | :planned(_)
+}
+
+spec fn clears_only_if_it_pays(before: Site, after: Site, rules: Rules) -> Bool {
+  if starts_clearing(before, after) {
+    before.stage is :planned(plan) and pays(plan, before.building, after, rules)
+  }
+}
+
+spec fn clears_if_it_pays(before: Site, after: Site, rules: Rules) -> Bool {
+  if before.stage is :planned(plan) and pays(plan, before.building, after, rules) {
+    starts_clearing(before, after)
+  }
+}
+
+// Whatever the formulas, nobody is put out for a building that has neither more units nor dearer.
+spec fn is_not_cleared_for_less(before: Site, after: Site) -> Bool {
+  if starts_clearing(before, after) and before.stage is :planned(plan) {
+    plan.building.units > before.building.units
+      or plan.building.base_rent > before.building.base_rent
+  }
+}
+
+// The plan that was judged is the one that's carried out, and nothing else replaces a building.
+spec fn builds_only_what_was_planned(before: Site, after: Site) -> Bool {
+  match after.stage {
+    :settled | :planned(_) => after.building == before.building
+    :clearing(plan) => after.building == before.building and has_plan(before, plan)
+    :under_construction(_) => match before.stage {
+      :planned(plan) | :clearing(plan) => after.building == plan.building
+      else => after.building == before.building
+    }
+  }
+}
+
+spec fn has_plan(site: Site, plan: Plan) -> Bool {
+  site.stage is :planned(own) | :clearing(own) and own == plan
+}

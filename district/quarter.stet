@@ -5,7 +5,9 @@ part of waterfront
 fn District.open_works(edit self) {
   claim identical(@records, old @records) and @quarter == old @quarter
   claim has_same_caps(old @sites, @sites)
-  claim every parcel, site in @sites { site.stage == (old @sites)[parcel].stage }
+  claim every parcel, before in old @sites {
+    @sites[parcel].stage == before.stage and @sites[parcel].building == before.building
+  }
 
   now = @quarter
   for work in @unopened_works {

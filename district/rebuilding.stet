@@ -7,8 +7,10 @@ const quarters_per_year = 4
 fn District.finish_construction(edit self) {
   claim identical(@records, old @records) and @quarter == old @quarter
   claim has_same_caps(old @sites, @sites)
-  claim every parcel, site in @sites {
-    if site.stage is :clearing(_) { site.stage == (old @sites)[parcel].stage }
+  claim every parcel, before in old @sites {
+    @sites[parcel].building == before.building
+      and (@sites[parcel].stage == before.stage
+        or (before.stage is :under_construction(_) and @sites[parcel].stage is :settled))
   }
 
   for parcel in 0..@sites.size { @sites[parcel].finish_if_ready(@quarter) }
@@ -17,6 +19,11 @@ fn District.finish_construction(edit self) {
 fn District.start_rebuilding(edit self) {
   claim identical(@records, old @records) and @quarter == old @quarter
   claim has_same_caps(old @sites, @sites)
+  claim every parcel, before in old @sites {
+    clears_only_if_it_pays(before, @sites[parcel], @rules)
+      and clears_if_it_pays(before, @sites[parcel], @rules)
+      and builds_only_what_was_planned(before, @sites[parcel])
+  }
 
   for parcel in 0..@sites.size {
     @give_notice_if_worthwhile(parcel)

@@ -137,8 +137,7 @@ fn Model.search(edit self, id: Int, waited: Int) {
 
 fn Model.rebuild(edit self, parcel: Int) {
   if @stages[parcel] is :planned(plan) {
-    gain =
-      plan.building.units * @rent(parcel, plan.building) - @leases(parcel).sum(lease => lease.rent)
+    gain = plan.building.units * @rent(parcel, plan.building) - @units(parcel) * @asking(parcel)
     if gain > 0 and 400 * gain >= Int(plan.cost) * @rules.required_return {
       @stages[parcel] = :clearing(plan)
     }
