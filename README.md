@@ -88,7 +88,11 @@ Money is in whole units of your currency, rents and budgets are for one quarter,
 1. **Appeal.** Buildings and public works that are due open. Each adds `lift × (reach − distance) / reach` to the appeal of the parcels within its reach, with the distance and the result rounded toward zero. A parcel's *asking rent* is `base rent × (100 + appeal) / 100`, rounded down, but never below 0 or above its cap.
 2. **Renewal.** A lease that ends is renewed at the asking rent. If the parcel is being cleared, or that rent is over the tenant's budget, the tenant is displaced and starts searching at once.
 3. **Matching.** Seekers take turns, longest search first and then by id. Each takes the most appealing vacancy that it can use and afford, with ties going to the cheapest and then by id. Households need homes, workshops need workspace, and boatyards need workspace with water access. A seeker who finds nothing tries for `Patience` more quarters, and then leaves for good.
-4. **Rebuilding.** An owner with a plan compares the new building, fully let at today's appeal and under today's cap, with the rents that are being paid now. If there's a gain, and a year of it is at least `RequiredReturn` percent of the cost, the parcel starts *clearing*: no lease is signed or renewed. Once it's empty, which may be at once, construction starts.
+4. **Rebuilding.** A plan's *gain* is the new building's rent less the standing building's, both fully let, at today's appeal and under today's cap. Each unit's rent is rounded as an asking rent is, and an empty lot earns nothing. If the gain is above zero, and a year of it is at least `RequiredReturn` percent of the cost, the parcel starts *clearing*: no lease is signed or renewed. Once it's empty, which may be at once, construction starts.
+
+Owners don't forecast whether either building would fill. Who is in the building, and what their leases say, plays no part in the gain. So an owner may clear a full building for one that nobody can afford, or keep an empty one that would earn more only if it were let.
+
+These formulas are invented, and haven't been fitted to a real city.
 
 A district of 10,000 parcels and 190,000 tenants plays ten years in about three seconds.
 
@@ -100,8 +104,9 @@ These hold of the Stet library, for any calls in any order.
 - A boatyard is never on a parcel without water access.
 - Every tenant is in exactly one unit that exists, is searching or has left. No unit has two tenants, no tenant is dropped, and one that has left never returns.
 - A tenant that loses its unit gets exactly one entry in the history, with the quarter, the lease and a cause: either the building was being cleared, or the entry names a rent that's over the budget and within the cap. Entries are never lost, and only an open search's outcome changes.
+- A parcel starts clearing only if its plan's gain is above zero and meets the required return, at the parcel's appeal and cap in that quarter, and every such plan starts in that quarter. It's never cleared for a building that has neither more units nor a higher base rent. A building is replaced only by the one in its plan.
 
 ## What's only tested
-The formulas above are tested against a plain model, on generated districts: appeal, the amount of a rent, the length of a lease, who gets which vacancy, when and why a seeker gives up, the decision to rebuild, and the totals for parcels and the district. The Go wrapper is only tested too.
+The formulas above are tested against a plain model, on generated districts: appeal, the amount of a rent, the length of a lease, who gets which vacancy, when and why a seeker gives up, when construction starts and ends, and the totals for parcels and the district. The Go wrapper is only tested too.
 
 Arithmetic overflow and three internal assumptions are checked at run time. It would take millions of the strongest works on one spot to overflow a rent. If a check fails or memory runs out, the call returns `ErrStopped` and that district is closed.

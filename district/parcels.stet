@@ -68,9 +68,14 @@ pub fn Site.vacancies(self) -> Size { @occupants.count(occupant => occupant is n
 pub fn Site.asking_rent(self) -> Int { @rent_in(@building) }
 
 // Returns what a unit would be let for, if this building stood here now.
-pub fn Site.rent_in(self, building: Building) -> Int {
+fn Site.rent_in(self, building: Building) -> Int {
   rent = market_rent(building.base_rent, @appeal)
   if @cap is some(cap) { min(rent, cap) } else { rent }
+}
+
+// Returns what this building would earn in a quarter, if it stood here now with every unit let.
+pub fn Site.fully_let_rent(self, building: Building) -> i128 {
+  i128(@rent_in(building)) * building.units
 }
 
 pub fn Site.finish_if_ready(edit self, now: Size) {

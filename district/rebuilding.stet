@@ -34,8 +34,8 @@ fn District.start_rebuilding(edit self) {
 fn District.give_notice_if_worthwhile(edit self, parcel: ParcelId) {
   :planned(plan) = @sites[parcel].stage else return
   site = @sites[parcel]
-  expected_roll = i128(site.rent_in(plan.building)) * plan.building.units
-  if is_worthwhile(expected_roll - @rent_roll(site), plan.cost, @rules.required_return) {
+  gain = site.fully_let_rent(plan.building) - site.fully_let_rent(site.building)
+  if is_worthwhile(gain, plan.cost, @rules.required_return) {
     @sites[parcel].stage = :clearing(plan)
   }
 }

@@ -39,10 +39,12 @@ func TestSeveralGoroutinesShareADistrict(t *testing.T) {
 func TestTheLargestNumbersDoNotOverflow(t *testing.T) {
 	corner := Point{math.MinInt32, math.MaxInt32}
 	tower := Building{Homes, math.MaxUint16, math.MaxUint32}
+	cheapTower := Building{Homes, math.MaxUint16, math.MaxUint32 / 2}
 	strongest := Influence{math.MaxInt16, math.MaxUint16}
 	d := must(New(Rules{math.MaxUint16, math.MaxUint16, math.MaxUint16}, []Parcel{
 		{At: corner, Building: tower},
 		{At: Point{math.MaxInt32, math.MinInt32}, Building: tower},
+		{At: corner, Building: cheapTower},
 	}))
 	defer d.Close()
 	for range 100_000 {
@@ -51,13 +53,16 @@ func TestTheLargestNumbersDoNotOverflow(t *testing.T) {
 	for range math.MaxUint16 {
 		must(d.AddSeeker(Tenant{Household, math.MaxUint32}))
 	}
-	wantError(t, d.SetPlan(0, Plan{tower, math.MaxUint64, math.MaxUint16, strongest}), nil)
+	plan := Plan{tower, math.MaxUint64, math.MaxUint16, strongest}
+	wantError(t, d.SetPlan(0, plan), nil)
+	wantError(t, d.SetPlan(2, plan), nil)
 
-	wantEqual(t, must(d.Advance()), Summary{Quarter: 1, Housed: math.MaxUint16})
+	wantEqual(t, must(d.Advance()), Summary{Quarter: 1, Housed: math.MaxUint16, VacantUnits: math.MaxUint16})
 	parcels := must(d.Parcels())
 	wantEqual(t, parcels[0].AskingRent, math.MaxUint32*(1+1000*math.MaxInt16))
-	wantEqual(t, parcels[0].Opens, 1+math.MaxUint16)
+	wantEqual(t, parcels[0].Stage, Planned) // the same tower again gains nothing
 	wantEqual(t, parcels[1].RentRoll, math.MaxUint32*math.MaxUint16)
+	wantEqual(t, parcels[2].Opens, 1+math.MaxUint16)
 }
 
 // Plays ten years in a district the size of a city, and checks the rules on what Go is given.

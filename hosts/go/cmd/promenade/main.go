@@ -18,7 +18,7 @@ var rules = waterfront.Rules{LeaseQuarters: 4, Patience: 2, RequiredReturn: 8}
 // Every other shed's owner has this in a drawer.
 var lofts = waterfront.Plan{
 	Building:  waterfront.Building{Use: waterfront.Homes, Units: 6, BaseRent: 1500},
-	Cost:      450_000,
+	Cost:      360_000,
 	Quarters:  6,
 	Influence: waterfront.Influence{Lift: 8, Reach: 160},
 }

@@ -24,8 +24,8 @@ func TestThePromenadeDrivesPeopleAwayAndCapsKeepMostOfThem(t *testing.T) {
 		}
 		gone = append(gone, count)
 	}
-	if gone[0] != 0 || gone[1] != 25 || gone[2] != 2 {
-		t.Fatalf("%v residents left, want [0 25 2]", gone)
+	if gone[0] != 0 || gone[1] != 25 || gone[2] != 6 {
+		t.Fatalf("%v residents left, want [0 25 6]", gone)
 	}
 }
 
