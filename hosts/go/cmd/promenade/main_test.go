@@ -29,6 +29,34 @@ func TestThePromenadeDrivesPeopleAwayAndCapsKeepMostOfThem(t *testing.T) {
 	}
 }
 
+func TestLoftsComeOnlyWithThePromenade(t *testing.T) {
+	parcels := drawParcels()
+	residents := inventResidents(parcels)
+	for _, s := range scenarios {
+		result, err := play(s, parcels, residents)
+		if err != nil {
+			t.Fatal(err)
+		}
+		started, opened := 0, 0
+		for block := 0; block < blocks; block += 2 {
+			parcel := result.parcels[parcelAt(0, block)]
+			if parcel.Stage != waterfront.Planned {
+				started++
+			}
+			if parcel.Stage == waterfront.Settled && parcel.Use == waterfront.Homes {
+				opened++
+			}
+		}
+		want := 0
+		if s.hasPromenade {
+			want = 4
+		}
+		if started != want || opened != want {
+			t.Errorf("%s: %d lofts started and %d opened, want %d", s.title, started, opened, want)
+		}
+	}
+}
+
 func TestItPrintsMapsAndStories(t *testing.T) {
 	var out strings.Builder
 	if err := run(&out); err != nil {
