@@ -1,6 +1,7 @@
 // Advances a redeveloping harbor district a quarter at a time, and records who has to move and why.
 
-part district/matching, district/promises, district/quarter, district/rebuilding
+part district/matching, district/quarter, district/rebuilding
+part promises/parcels, promises/state, promises/tenants
 
 import ./district/appeal { Work }
 import ./district/parcels { Building, Parcel, ParcelId, Plan, Site, Stage, TenantId, Use }

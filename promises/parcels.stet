@@ -1,0 +1,75 @@
+// What a call may do to a parcel.
+
+part of waterfront
+
+spec fn has_same_shoreline(before: [Site], after: [Site]) -> Bool {
+  after.size == before.size
+    and every parcel, site in before { after[parcel].has_water_access == site.has_water_access }
+}
+
+spec fn has_same_caps(before: [Site], after: [Site]) -> Bool {
+  after.size == before.size and every parcel, site in before { after[parcel].cap == site.cap }
+}
+
+// Nothing differs that decides whether a lease is renewed, or for how much.
+spec fn has_same_terms(before: [Site], after: [Site]) -> Bool {
+  after.size == before.size and every parcel, site in before {
+    after[parcel].cap == site.cap
+      and after[parcel].stage == site.stage
+      and after[parcel].building == site.building
+      and after[parcel].appeal == site.appeal
+  }
+}
+
+// What a building would earn in a quarter if it were fully let, at this site's appeal and cap.
+spec fn earnings(building: Building, site: Site) -> Int {
+  market = building.base_rent * max(100 + site.appeal, 0) / 100
+  building.units * if site.cap is some(cap) and cap < market { cap } else { market }
+}
+
+spec fn pays(plan: Plan, standing: Building, site: Site, rules: Rules) -> Bool {
+  yearly_gain = 4 * (earnings(plan.building, site) - earnings(standing, site))
+  yearly_gain > 0 and 100 * yearly_gain >= rules.required_return * plan.cost
+}
+
+// This and those below compare one parcel before and after a call. An empty building goes from
+// planned to under construction in one call, which counts as clearing too.
+spec fn starts_clearing(before: Site, after: Site) -> Bool {
+  after.stage is :clearing(_) | :under_construction(_) and before.stage is :settled | :planned(_)
+}
+
+spec fn clears_only_if_it_pays(before: Site, after: Site, rules: Rules) -> Bool {
+  if starts_clearing(before, after) {
+    before.stage is :planned(plan) and pays(plan, before.building, after, rules)
+  }
+}
+
+spec fn clears_if_it_pays(before: Site, after: Site, rules: Rules) -> Bool {
+  if before.stage is :planned(plan) and pays(plan, before.building, after, rules) {
+    starts_clearing(before, after)
+  }
+}
+
+// Whatever the formulas, nobody is put out for a building that has neither more units nor dearer.
+spec fn is_not_cleared_for_less(before: Site, after: Site) -> Bool {
+  if starts_clearing(before, after) and before.stage is :planned(plan) {
+    plan.building.units > before.building.units
+      or plan.building.base_rent > before.building.base_rent
+  }
+}
+
+// The plan that was judged is the one that's carried out, and nothing else replaces a building.
+spec fn builds_only_what_was_planned(before: Site, after: Site) -> Bool {
+  match after.stage {
+    :settled | :planned(_) => after.building == before.building
+    :clearing(plan) => after.building == before.building and has_plan(before, plan)
+    :under_construction(_) => match before.stage {
+      :planned(plan) | :clearing(plan) => after.building == plan.building
+      else => after.building == before.building
+    }
+  }
+}
+
+spec fn has_plan(site: Site, plan: Plan) -> Bool {
+  site.stage is :planned(own) | :clearing(own) and own == plan
+}

@@ -1,0 +1,56 @@
+// What's true of a district between any two calls.
+//
+// The files in this folder hold the terms of the district's claims. They're worded from NOTES.md
+// and README.md, and call none of the rules.
+
+part of waterfront
+
+// Each lease is for a unit that exists, and that has this tenant in it.
+spec fn leases_are_honored(records: [Record], sites: [Site]) -> Bool {
+  every id, record in records {
+    if record.status is :housed(lease) {
+      lease.parcel < sites.size
+        and lease.unit < sites[lease.parcel].occupants.size
+        and sites[lease.parcel].occupants[lease.unit] == some(id)
+    }
+  }
+}
+
+// Whoever is in a unit has a lease for that unit, and so is in no other.
+spec fn occupants_have_leases(records: [Record], sites: [Site]) -> Bool {
+  every parcel, site in sites {
+    every unit, occupant in site.occupants {
+      if occupant is some(id) {
+        id < records.size
+          and records[id].status is :housed(lease)
+          and lease.parcel == parcel
+          and lease.unit == unit
+      }
+    }
+  }
+}
+
+spec fn boatyards_are_on_the_water(records: [Record], sites: [Site]) -> Bool {
+  every record in records {
+    if record.kind is :boatyard and record.status is :housed(lease) {
+      lease.parcel < sites.size and sites[lease.parcel].has_water_access
+    }
+  }
+}
+
+// The outcome of a tenant's last displacement agrees with where it is now.
+spec fn history_is_up_to_date(record: Record) -> Bool {
+  if record.history.size > 0 {
+    match record.history[record.history.size - 1].outcome {
+      :still_searching => record.status is :searching(_)
+      :rehoused(_) => record.status is :housed(_)
+      :left(departure) => record.status == :left(departure)
+    }
+  } else {
+    true
+  }
+}
+
+spec fn is_not_overdue(record: Record, now: Int) -> Bool {
+  if record.status is :housed(lease) { lease.ends > now }
+}

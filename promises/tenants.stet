@@ -1,0 +1,65 @@
+// What a call may do to a tenant, its lease and its history.
+
+part of waterfront
+
+// Compares one tenant before and after a call. `now` is the quarter after the call, and `sites` are
+// the parcels before it.
+spec fn is_treated_fairly(id: Int, before: Record, after: Record, now: Int, sites: [Site]) -> Bool {
+  stays_the_same_tenant(before, after)
+    and keeps_a_running_lease(before, after, now)
+    and signs_within_limits(before, after, sites)
+    and keeps_its_history(before, after)
+    and is_told_why(id, before, after, now, sites)
+}
+
+spec fn keeps_a_running_lease(before: Record, after: Record, now: Int) -> Bool {
+  if before.status is :housed(lease) and lease.ends > now { identical(after, before) }
+}
+
+// A lease that's new or renewed is within the tenant's budget and the parcel's cap.
+spec fn signs_within_limits(before: Record, after: Record, sites: [Site]) -> Bool {
+  if after.status is :housed(lease) and after.status != before.status {
+    lease.rent <= before.budget and is_within_cap(lease.rent, lease.parcel, sites)
+  }
+}
+
+spec fn is_within_cap(rent: Int, parcel: Int, sites: [Site]) -> Bool {
+  0 <= parcel < sites.size and if sites[parcel].cap is some(cap) { rent <= cap }
+}
+
+spec fn stays_the_same_tenant(before: Record, after: Record) -> Bool {
+  after.kind == before.kind
+    and after.budget == before.budget
+    and if before.status is :left(_) { identical(after, before) }
+}
+
+// No entry is lost, and only the outcome of a search that was going on can change.
+spec fn keeps_its_history(before: Record, after: Record) -> Bool {
+  after.history.size >= before.history.size and every at, entry in before.history {
+    after.history[at] == entry
+      or (entry.outcome is :still_searching and is_same_loss(after.history[at], entry))
+  }
+}
+
+spec fn is_same_loss(a: Displacement, b: Displacement) -> Bool {
+  a.tenant == b.tenant
+    and a.quarter == b.quarter
+    and a.lease == b.lease
+    and a.appeal == b.appeal
+    and a.cause == b.cause
+}
+
+// A tenant either keeps its unit, or gets one new entry that names the lease and a true cause.
+spec fn is_told_why(id: Int, before: Record, after: Record, now: Int, sites: [Site]) -> Bool {
+  :housed(lease) = before.status else return after.history.size == before.history.size
+  if after.history.size == before.history.size {
+    return after.status is :housed(kept) and kept.parcel == lease.parcel and kept.unit == lease.unit
+  }
+
+  if after.history.size != before.history.size + 1 { return false }
+  entry = after.history[before.history.size]
+  entry.tenant == id and entry.quarter == now and entry.lease == lease and match entry.cause {
+    :priced_out(rent) => rent > before.budget and is_within_cap(rent, lease.parcel, sites)
+    :rebuilding => lease.parcel < sites.size and sites[lease.parcel].stage is :clearing(_)
+  }
+}
