@@ -5,7 +5,7 @@ part promises/parcels, promises/state, promises/tenants
 
 import ./district/appeal { Work }
 import ./district/parcels { Building, Parcel, ParcelId, Plan, Site, Stage, TenantId, Use }
-import ./district/tenants { Departure, Displacement, Lease, Record, Shortage, Status, Tenant }
+import ./district/tenants { Departure, Displacement, Kind, Lease, Record, Shortage, Status, Tenant }
 
 // The terms that apply to the whole district.
 pub data Rules {
@@ -29,10 +29,9 @@ pub type District {
   claim leases_are_honored(@records, @sites)
   claim occupants_have_leases(@records, @sites)
   claim boatyards_are_on_the_water(@records, @sites)
+  claim tenants_are_in_suitable_buildings(@records, @sites)
   claim every record in @records { history_is_up_to_date(record) }
-  claim every site in @sites {
-    if site.stage is :under_construction(_) { site.occupants.size == 0 }
-  }
+  claim every site in @sites { has_its_units(site) }
   claim every pub method { has_same_shoreline(old @sites, @sites) }
   claim every pub method { @rules == old @rules }
   claim every pub method except [advance] { @quarter == old @quarter }
@@ -42,6 +41,13 @@ pub type District {
       clears_only_if_it_pays(before, @sites[parcel], @rules)
         and is_not_cleared_for_less(before, @sites[parcel])
         and builds_only_what_was_planned(before, @sites[parcel])
+    }
+  }
+  claim every pub method {
+    every id, record in @records {
+      if id >= old @records.size and record.status is :housed(lease) {
+        lease.parcel < old @sites.size and (old @sites)[lease.parcel].stage is not :clearing(_)
+      }
     }
   }
   claim every pub method {

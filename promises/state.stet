@@ -38,6 +38,25 @@ spec fn boatyards_are_on_the_water(records: [Record], sites: [Site]) -> Bool {
   }
 }
 
+spec fn tenants_are_in_suitable_buildings(records: [Record], sites: [Site]) -> Bool {
+  every record in records {
+    if record.status is :housed(lease) {
+      lease.parcel < sites.size and suits(record.kind, sites[lease.parcel])
+    }
+  }
+}
+
+// Households need homes, workshops need workspace, and boatyards need workspace with water access.
+spec fn suits(kind: Kind, site: Site) -> Bool {
+  (kind is :household) == (site.building.use is :homes)
+    and if kind is :boatyard { site.has_water_access }
+}
+
+// A building that stands has all of its units, and one that's being built has none yet.
+spec fn has_its_units(site: Site) -> Bool {
+  site.occupants.size == if site.stage is :under_construction(_) { 0 } else { site.building.units }
+}
+
 // The outcome of a tenant's last displacement agrees with where it is now.
 spec fn history_is_up_to_date(record: Record) -> Bool {
   if record.history.size > 0 {

@@ -8,6 +8,7 @@ spec fn is_treated_fairly(id: Int, before: Record, after: Record, now: Int, site
   stays_the_same_tenant(before, after)
     and keeps_a_running_lease(before, after, now)
     and signs_within_limits(before, after, sites)
+    and signs_nothing_where_clearing(before, after, sites)
     and keeps_its_history(before, after)
     and is_told_why(id, before, after, now, sites)
 }
@@ -20,6 +21,12 @@ spec fn keeps_a_running_lease(before: Record, after: Record, now: Int) -> Bool {
 spec fn signs_within_limits(before: Record, after: Record, sites: [Site]) -> Bool {
   if after.status is :housed(lease) and after.status != before.status {
     lease.rent <= before.budget and is_within_cap(lease.rent, lease.parcel, sites)
+  }
+}
+
+spec fn signs_nothing_where_clearing(before: Record, after: Record, sites: [Site]) -> Bool {
+  if after.status is :housed(lease) and after.status != before.status {
+    lease.parcel < sites.size and sites[lease.parcel].stage is not :clearing(_)
   }
 }
 
