@@ -35,6 +35,7 @@ pub type District {
   claim every pub method { has_same_shoreline(old @sites, @sites) }
   claim every pub method { @rules == old @rules }
   claim every pub method except [advance] { @quarter == old @quarter }
+  claim every pub method except [advance] { (old @records).is_prefix_of(@records) }
   claim every pub method except [set_cap] { has_same_caps(old @sites, @sites) }
   claim every pub method {
     every parcel, before in old @sites {
@@ -162,6 +163,21 @@ export fn District.advance(edit self) -> Summary {
 
   // No renewal is skipped, so a rent that's above its cap can't outlast its lease.
   claim every record in @records { is_not_overdue(record, @quarter) }
+
+  // Whoever can pay stays, unless the parcel is being cleared.
+  claim every id, before in old @records {
+    is_renewed_or_told_why(before, @records[id], @quarter, old @sites, @sites)
+  }
+
+  claim every id, before in old @records {
+    signs_on_the_usual_terms(
+      before,
+      @records[id],
+      @quarter + @rules.lease_quarters,
+      old @sites,
+      @sites,
+    )
+  }
 
   // No plan that pays is kept waiting.
   claim every parcel, before in old @sites { clears_if_it_pays(before, @sites[parcel], @rules) }

@@ -7,7 +7,7 @@ type Offer { parcel: ParcelId, rent: Int }
 
 spec fn are_current(offers: [Offer], sites: [Site]) -> Bool {
   every offer in offers {
-    offer.parcel < sites.size and offer.rent == sites[offer.parcel].asking_rent()
+    offer.parcel < sites.size and offer.rent == rent_asked(offer.parcel, sites, sites)
   }
 }
 
@@ -22,6 +22,16 @@ fn District.match_seekers(edit self) {
       } else {
         identical(@records[id], before)
       }
+  }
+
+  claim every id, before in old @records {
+    signs_on_the_usual_terms(
+      before,
+      @records[id],
+      @quarter + @rules.lease_quarters,
+      old @sites,
+      old @sites,
+    )
   }
 
   var offers = @offers()

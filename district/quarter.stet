@@ -27,6 +27,20 @@ fn District.renew_leases(edit self) {
       and if before.status is not :housed(_) { identical(@records[id], before) }
   }
 
+  claim every id, before in old @records {
+    is_renewed_or_told_why(before, @records[id], @quarter, old @sites, old @sites)
+  }
+
+  claim every id, before in old @records {
+    signs_on_the_usual_terms(
+      before,
+      @records[id],
+      @quarter + @rules.lease_quarters,
+      old @sites,
+      old @sites,
+    )
+  }
+
   for id in 0..@records.size { @renew_if_due(id) }
 }
 

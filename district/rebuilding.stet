@@ -19,6 +19,7 @@ fn District.finish_construction(edit self) {
 fn District.start_rebuilding(edit self) {
   claim identical(@records, old @records) and @quarter == old @quarter
   claim has_same_caps(old @sites, @sites)
+  claim every parcel, before in old @sites { @sites[parcel].appeal == before.appeal }
   claim every parcel, before in old @sites {
     clears_only_if_it_pays(before, @sites[parcel], @rules)
       and clears_if_it_pays(before, @sites[parcel], @rules)

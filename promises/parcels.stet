@@ -21,10 +21,27 @@ spec fn has_same_terms(before: [Site], after: [Site]) -> Bool {
   }
 }
 
-// What a building would earn in a quarter if it were fully let, at this site's appeal and cap.
+// What one unit of a building would be let for, at this site's appeal and cap.
+spec fn unit_rent(building: Building, site: Site) -> Int {
+  rent_formula(building.base_rent, site.appeal, site.cap)
+}
+
+spec fn rent_formula(base_rent: Int, appeal: Int, limit: u32?) -> Int {
+  opaque
+  market = base_rent * max(100 + appeal, 0) / 100
+  if limit is some(cap) and cap < market { cap } else { market }
+}
+
+// What a building would earn in a quarter if it were fully let.
 spec fn earnings(building: Building, site: Site) -> Int {
-  market = building.base_rent * max(100 + site.appeal, 0) / 100
-  building.units * if site.cap is some(cap) and cap < market { cap } else { market }
+  building.units * unit_rent(building, site)
+}
+
+// A parcel's asking rent in the quarter between `start` and `end`. Works open before any lease is
+// signed, and buildings come down after, so the appeal is the end's and the building the start's.
+spec fn rent_asked(parcel: Int, start: [Site], end: [Site]) -> Int {
+  if not (0 <= parcel < start.size and parcel < end.size) { return 0 }
+  unit_rent(start[parcel].building, end[parcel])
 }
 
 spec fn pays(plan: Plan, standing: Building, site: Site, rules: Rules) -> Bool {

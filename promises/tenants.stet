@@ -70,3 +70,45 @@ spec fn is_told_why(id: Int, before: Record, after: Record, now: Int, sites: [Si
     :rebuilding => lease.parcel < sites.size and sites[lease.parcel].stage is :clearing(_)
   }
 }
+
+// This and those below compare one tenant at the start and the end of the quarter `now`.
+spec fn is_renewed_or_told_why(
+  before: Record,
+  after: Record,
+  now: Int,
+  start: [Site],
+  end: [Site],
+) -> Bool {
+  :housed(lease) = before.status else return true
+  if lease.ends > now { return true }
+  if lease.parcel >= start.size or lease.parcel >= end.size { return false }
+
+  rent = rent_asked(lease.parcel, start, end)
+  is_clearing = start[lease.parcel].stage is :clearing(_)
+  if rent <= before.budget and not is_clearing {
+    return after.history == before.history
+      and after.status is :housed(kept)
+      and kept.parcel == lease.parcel
+      and kept.unit == lease.unit
+  }
+
+  if after.history.size != before.history.size + 1 { return false }
+  entry = after.history[before.history.size]
+  entry.appeal == end[lease.parcel].appeal and match entry.cause {
+    :priced_out(asked) => asked == rent and not is_clearing
+    :rebuilding => is_clearing
+  }
+}
+
+// A lease that's new or renewed is at the asking rent, and for the full term.
+spec fn signs_on_the_usual_terms(
+  before: Record,
+  after: Record,
+  ends: Int,
+  start: [Site],
+  end: [Site],
+) -> Bool {
+  if after.status is :housed(lease) and after.status != before.status {
+    lease.rent == rent_asked(lease.parcel, start, end) and lease.ends == ends
+  }
+}
