@@ -1,7 +1,7 @@
 // Advances a redeveloping harbor district a quarter at a time, and records who has to move and why.
 
 part district/matching, district/quarter, district/rebuilding
-part promises/parcels, promises/state, promises/tenants
+part promises/parcels, promises/seekers, promises/state, promises/tenants
 
 import ./district/appeal { Work }
 import ./district/parcels { Building, Parcel, ParcelId, Plan, Site, Stage, TenantId, Use }
@@ -178,6 +178,8 @@ export fn District.advance(edit self) -> Summary {
       @sites,
     )
   }
+
+  claim every id, before in old @records { ends_its_turn(before, @records[id], @quarter, @rules) }
 
   // No plan that pays is kept waiting.
   claim every parcel, before in old @sites { clears_if_it_pays(before, @sites[parcel], @rules) }

@@ -11,61 +11,77 @@ spec fn are_current(offers: [Offer], sites: [Site]) -> Bool {
   }
 }
 
-// Gives each seeker one turn, in which it takes the first offer that it can use and afford.
+// All that a turn may do to a seeker, whatever is on offer.
+spec fn had_its_turn(
+  id: Int,
+  before: Record,
+  after: Record,
+  now: Int,
+  rules: Rules,
+  sites: [Site],
+) -> Bool {
+  is_treated_fairly(id, before, after, now, sites)
+    and is_not_overdue(after, now)
+    and signs_on_the_usual_terms(before, after, now + rules.lease_quarters, sites, sites)
+    and ends_its_turn(before, after, now, rules)
+}
+
+// Gives each seeker one turn.
 fn District.match_seekers(edit self) {
   claim @records.size == old @records.size and @quarter == old @quarter
   claim has_same_terms(old @sites, @sites)
   claim every id, before in old @records {
-    is_treated_fairly(id, before, @records[id], @quarter, old @sites)
-      and if before.status is :searching(_) {
-        is_not_overdue(@records[id], @quarter)
-      } else {
-        identical(@records[id], before)
-      }
-  }
-
-  claim every id, before in old @records {
-    signs_on_the_usual_terms(
-      before,
-      @records[id],
-      @quarter + @rules.lease_quarters,
-      old @sites,
-      old @sites,
-    )
+    if before.status is :searching(_) {
+      had_its_turn(id, before, @records[id], @quarter, @rules, old @sites)
+    } else {
+      identical(@records[id], before)
+    }
   }
 
   var offers = @offers()
   queue = @queue()
   for turn, id in queue {
-    invariant are_current(offers, old @sites)
-    invariant every later in turn..queue.size {
-      identical(@records[queue[later]], (old @records)[queue[later]])
-    }
-
+    invariant are_current(offers, @sites)
     invariant every other, before in old @records {
-      is_treated_fairly(other, before, @records[other], @quarter, old @sites)
-        and if before.status is :searching(_) {
-          is_not_overdue(@records[other], @quarter)
-        } else {
-          identical(@records[other], before)
-        }
+      if queue[..turn].has(other) {
+        had_its_turn(other, before, @records[other], @quarter, @rules, old @sites)
+      } else {
+        identical(@records[other], before)
+      }
     }
 
-    Record { kind, budget, .. } = @records[id]
-    found = offers.find_where(offer => offer.rent <= budget and kind.can_use(@sites[offer.parcel]))
-    if found is some(at) {
-      parcel = offers[at].parcel
-      @move_in(id, parcel)
-      if @sites[parcel].unit_to_let() is none { offers.remove(at) }
-    } else {
-      @wait_or_leave(id, offers)
-    }
+    @take_turn(id, edit offers)
+  }
+}
+
+// Moves a seeker into the first offer that it can use and afford, if there is one.
+fn District.take_turn(edit self, id: TenantId, edit offers: List<Offer>) {
+  proved require id < @records.size and @records[id].status is :searching(_)
+  proved require are_current(offers, @sites)
+  claim @records.size == old @records.size and @quarter == old @quarter
+  claim has_same_terms(old @sites, @sites)
+  claim are_current(offers, @sites)
+  claim every other, before in old @records { other == id or identical(@records[other], before) }
+  claim had_its_turn(id, (old @records)[id], @records[id], @quarter, @rules, old @sites)
+
+  Record { kind, budget, .. } = @records[id]
+  found = offers.find_where(offer => offer.rent <= budget and kind.can_use(@sites[offer.parcel]))
+  if found is some(at) {
+    parcel = offers[at].parcel
+    @move_in(id, parcel)
+    if @sites[parcel].unit_to_let() is none { offers.remove(at) }
+  } else {
+    @wait_or_leave(id, offers)
   }
 }
 
 // Returns the seekers, starting with those who have searched longest. Ties go by id.
 fn District.queue(self) -> List<TenantId> {
   claim every id in result { id < @records.size and @records[id].status is :searching(_) }
+  claim every id, record in @records {
+    if record.status is :searching(_) { result.has(id) }
+  }
+
   claim every i in 0..result.size, j in 0..i { result[i] != result[j] }
 
   var seekers = List<TenantId>()

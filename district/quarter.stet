@@ -28,6 +28,10 @@ fn District.renew_leases(edit self) {
   }
 
   claim every id, before in old @records {
+    if @records[id].history.size > before.history.size { @records[id].status == :searching(0) }
+  }
+
+  claim every id, before in old @records {
     is_renewed_or_told_why(before, @records[id], @quarter, old @sites, old @sites)
   }
 
