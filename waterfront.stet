@@ -2,6 +2,7 @@
 
 part district/matching, district/quarter, district/rebuilding
 part promises/parcels, promises/seekers, promises/state, promises/tenants
+part proofs/matching
 
 import ./district/appeal { Work }
 import ./district/parcels { Building, Parcel, ParcelId, Plan, Site, Stage, TenantId, Use }
@@ -181,6 +182,8 @@ export fn District.advance(edit self) -> Summary {
 
   claim every id, before in old @records { ends_its_turn(before, @records[id], @quarter, @rules) }
 
+  claim serves_every_seeker(old @records, @records, @quarter, old @sites, @sites)
+
   // No plan that pays is kept waiting.
   claim every parcel, before in old @sites { clears_if_it_pays(before, @sites[parcel], @rules) }
 
@@ -188,8 +191,11 @@ export fn District.advance(edit self) -> Summary {
   @finish_construction()
   @open_works()
   @renew_leases()
+  spec renewed = self
   @match_seekers()
+  spec matched = self
   @start_rebuilding()
+  proof serving_shows_at_the_end(old self, renewed, matched, self)
   @summary()
 }
 

@@ -5,10 +5,27 @@ part of waterfront
 // A parcel that has a unit to let.
 type Offer { parcel: ParcelId, rent: Int }
 
+spec fn is_to_let(site: Site) -> Bool {
+  site.stage is :settled | :planned(_) and any occupant in site.occupants { occupant is none }
+}
+
+spec fn vacancies_now(sites: [Site]) -> [Bool] { sites.map(site => is_to_let(site)) }
+
+// There's one offer for each parcel that has a unit to let, and the best comes first.
 spec fn are_current(offers: [Offer], sites: [Site]) -> Bool {
   every offer in offers {
-    offer.parcel < sites.size and offer.rent == rent_asked(offer.parcel, sites, sites)
+    offer.parcel < sites.size
+      and offer.rent == rent_asked(offer.parcel, sites, sites)
+      and is_to_let(sites[offer.parcel])
   }
+    and every parcel, site in sites {
+      if is_to_let(site) {
+        any offer in offers { offer.parcel == parcel }
+      }
+    }
+    and every j in 0..offers.size, i in 0..j {
+      is_preferred(offers[i].parcel, offers[j].parcel, sites, sites)
+    }
 }
 
 // All that a turn may do to a seeker, whatever is on offer.
@@ -28,6 +45,7 @@ spec fn had_its_turn(
 
 // Gives each seeker one turn.
 fn District.match_seekers(edit self) {
+  proved require every site in @sites { not is_due_to_open(site, @quarter) }
   claim @records.size == old @records.size and @quarter == old @quarter
   claim has_same_terms(old @sites, @sites)
   claim every id, before in old @records {
@@ -37,6 +55,8 @@ fn District.match_seekers(edit self) {
       identical(@records[id], before)
     }
   }
+
+  claim serves_every_seeker(old @records, @records, @quarter, old @sites, @sites)
 
   var offers = @offers()
   queue = @queue()
@@ -50,8 +70,14 @@ fn District.match_seekers(edit self) {
       }
     }
 
+    invariant every done in queue[..turn] { is_served_so_far(done, old self, self) }
+
+    spec before_turn = self
     @take_turn(id, edit offers)
+    proof a_turn_serves(id, queue[..turn], old self, before_turn, self)
   }
+
+  proof all_turns_serve(old self, self)
 }
 
 // Moves a seeker into the first offer that it can use and afford, if there is one.
@@ -61,8 +87,10 @@ fn District.take_turn(edit self, id: TenantId, edit offers: List<Offer>) {
   claim @records.size == old @records.size and @quarter == old @quarter
   claim has_same_terms(old @sites, @sites)
   claim are_current(offers, @sites)
+  claim only_moves_in(id, old @sites, @sites)
   claim every other, before in old @records { other == id or identical(@records[other], before) }
   claim had_its_turn(id, (old @records)[id], @records[id], @quarter, @rules, old @sites)
+  claim is_well_served(@records[id], vacancies_now(old @sites), old @sites, old @sites)
 
   Record { kind, budget, .. } = @records[id]
   found = offers.find_where(offer => offer.rent <= budget and kind.can_use(@sites[offer.parcel]))
@@ -83,9 +111,15 @@ fn District.queue(self) -> List<TenantId> {
   }
 
   claim every i in 0..result.size, j in 0..i { result[i] != result[j] }
+  claim every j in 0..result.size, i in 0..j {
+    is_ahead(result[i], result[j], waits_before_turns(@records, @records))
+  }
 
   var seekers = List<TenantId>()
   for id, record in @records {
+    invariant every j in 0..seekers.size, i in 0..j { seekers[i] < seekers[j] }
+    invariant every seeker in seekers { seeker < id }
+
     if record.status is :searching(_) { seekers.push(id) }
   }
 
@@ -98,6 +132,9 @@ fn District.offers(self) -> List<Offer> {
 
   var offers = List<Offer>()
   for parcel, site in @sites {
+    invariant every j in 0..offers.size, i in 0..j { offers[i].parcel < offers[j].parcel }
+    invariant every offer in offers { offer.parcel < parcel }
+
     if site.unit_to_let() is not none { offers.push(Offer { parcel, rent: site.asking_rent() }) }
   }
 

@@ -9,8 +9,8 @@ fn District.finish_construction(edit self) {
   claim has_same_caps(old @sites, @sites)
   claim every parcel, before in old @sites {
     @sites[parcel].building == before.building
-      and (@sites[parcel].stage == before.stage
-        or (before.stage is :under_construction(_) and @sites[parcel].stage is :settled))
+      and @sites[parcel].stage
+        == if is_due_to_open(before, @quarter) { :settled } else { before.stage }
   }
 
   for parcel in 0..@sites.size { @sites[parcel].finish_if_ready(@quarter) }
@@ -20,6 +20,7 @@ fn District.start_rebuilding(edit self) {
   claim identical(@records, old @records) and @quarter == old @quarter
   claim has_same_caps(old @sites, @sites)
   claim every parcel, before in old @sites { @sites[parcel].appeal == before.appeal }
+  claim every parcel, before in old @sites { has_same_occupants(before, @sites[parcel]) }
   claim every parcel, before in old @sites {
     clears_only_if_it_pays(before, @sites[parcel], @rules)
       and clears_if_it_pays(before, @sites[parcel], @rules)

@@ -90,3 +90,13 @@ spec fn builds_only_what_was_planned(before: Site, after: Site) -> Bool {
 spec fn has_plan(site: Site, plan: Plan) -> Bool {
   site.stage is :planned(own) | :clearing(own) and own == plan
 }
+
+spec fn is_due_to_open(site: Site, now: Int) -> Bool {
+  site.stage is :under_construction(opens) and opens <= now
+}
+
+// An empty building may come down.
+spec fn has_same_occupants(before: Site, after: Site) -> Bool {
+  after.occupants == before.occupants
+    or (after.occupants.size == 0 and every occupant in before.occupants { occupant is none })
+}
