@@ -1,8 +1,8 @@
 // Advances a redeveloping harbor district a quarter at a time, and records who has to move and why.
 
 part district/matching, district/quarter, district/rebuilding
-part promises/parcels, promises/seekers, promises/state, promises/tenants
-part proofs/matching
+part promises/parcels, promises/reports, promises/seekers, promises/state, promises/tenants
+part proofs/matching, proofs/reports
 
 import ./district/appeal { Work }
 import ./district/parcels { Building, Parcel, ParcelId, Plan, Site, Stage, TenantId, Use }
@@ -161,6 +161,7 @@ export fn District.set_plan(edit self, parcel: Int, plan: Plan) fails Refusal {
 // Plays the next quarter.
 export fn District.advance(edit self) -> Summary {
   claim @quarter == old @quarter + 1 and @records.size == old @records.size
+  claim describes_district(result, @quarter, @records, @sites)
 
   // No renewal is skipped, so a rent that's above its cap can't outlast its lease.
   claim every record in @records { is_not_overdue(record, @quarter) }
@@ -200,6 +201,9 @@ export fn District.advance(edit self) -> Summary {
 }
 
 export fn District.summary(self) -> Summary {
+  claim describes_district(result, @quarter, @records, @sites)
+
+  proof first_parcels_add_up(@records, @sites, @sites.size)
   Summary {
     quarter: @quarter,
     housed: @records.count(record => record.status is :housed(_)),
@@ -219,6 +223,13 @@ export fn District.tenants(self) -> List<Status> {
 
 // Returns each parcel's state, in the order of their ids.
 export fn District.parcels(self) -> List<ParcelReport> {
+  claim result.size == @sites.size
+  claim every parcel, site in @sites {
+    describes_parcel(result[parcel], parcel, site, @records)
+  } by {
+    parcel_adds_up(@records, @sites, parcel)
+  }
+
   @sites.map(site => ParcelReport {
     stage: site.stage,
     use: site.building.use,
@@ -244,6 +255,8 @@ fn District.known_parcel(self, parcel: Int) -> ParcelId fails Refusal {
 }
 
 fn District.rent_roll(self, site: Site) -> Int {
+  claim result == site.occupants.sum(occupant => rent_of_occupant(occupant, @records))
+
   site.occupants.sum(occupant => {
     id = occupant else return 0
     :housed(lease) = @records[id].status else panic("an occupant has a lease")

@@ -53,9 +53,11 @@ spec fn suits(kind: Kind, site: Site) -> Bool {
 }
 
 // A building that stands has all of its units, and one that's being built has none yet.
-spec fn has_its_units(site: Site) -> Bool {
-  site.occupants.size == if site.stage is :under_construction(_) { 0 } else { site.building.units }
+spec fn standing_units(site: Site) -> Int {
+  if site.stage is :under_construction(_) { 0 } else { site.building.units }
 }
+
+spec fn has_its_units(site: Site) -> Bool { site.occupants.size == standing_units(site) }
 
 // The outcome of a tenant's last displacement agrees with where it is now.
 spec fn history_is_up_to_date(record: Record) -> Bool {
