@@ -32,6 +32,7 @@ pub type District {
   claim boatyards_are_on_the_water(@records, @sites)
   claim tenants_are_in_suitable_buildings(@records, @sites)
   claim every record in @records { history_is_up_to_date(record) }
+  claim every id, record in @records { history_is_in_order(id, record, @quarter) }
   claim every site in @sites { has_its_units(site) }
   claim every pub method { has_same_shoreline(old @sites, @sites) }
   claim every pub method { @rules == old @rules }
@@ -245,7 +246,9 @@ export fn District.parcels(self) -> List<ParcelReport> {
 // Returns every displacement so far, by quarter and then by tenant.
 export fn District.displacements(self) -> List<Displacement> {
   claim is_permutation(result, @records.flat_map(record => record.history))
+  claim every j in 0..result.size, i in 0..j { is_listed_before(result[i], result[j]) }
 
+  proof histories_go_by_tenant(@records, @quarter)
   @records.flat_map(record => record.history).sorted_by(displacement => displacement.quarter)
 }
 

@@ -30,3 +30,8 @@ spec fn describes_district(summary: Summary, now: Int, records: [Record], sites:
     and summary.housed + summary.searching + summary.left == records.size
     and summary.housed + summary.vacant_units == sites.sum(site => standing_units(site))
 }
+
+// The history goes by quarter and then by tenant, and no entry is repeated.
+spec fn is_listed_before(a: Displacement, b: Displacement) -> Bool {
+  a.quarter < b.quarter or (a.quarter == b.quarter and a.tenant < b.tenant)
+}

@@ -72,6 +72,18 @@ spec fn history_is_up_to_date(record: Record) -> Bool {
   }
 }
 
+// A tenant's entries are its own, at most one a quarter, and oldest first. The latest isn't in the
+// future, and came before the end of any lease that it has now.
+spec fn history_is_in_order(id: Int, record: Record, now: Int) -> Bool {
+  history = record.history
+  every j in 0..history.size, i in 0..j { history[i].quarter < history[j].quarter }
+    and every entry in history {
+      entry.tenant == id
+        and entry.quarter <= now
+        and if record.status is :housed(lease) { entry.quarter < lease.ends }
+    }
+}
+
 spec fn is_not_overdue(record: Record, now: Int) -> Bool {
   if record.status is :housed(lease) { lease.ends > now }
 }

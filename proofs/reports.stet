@@ -1,4 +1,5 @@
-// Lemmas that adding up by unit gives the same totals as adding up by tenant.
+// Lemmas for the reports. Adding up by unit gives the same totals as adding up by tenant, and the
+// sort of the history keeps its ties in the order of the tenants.
 
 part of waterfront
 
@@ -75,4 +76,19 @@ proof fn first_parcels_add_up(records: [Record], sites: [Site], parcels: Int) {
   if parcels == 0 { return }
   first_parcels_add_up(records, sites, parcels - 1)
   parcel_adds_up(records, sites, parcels - 1)
+}
+
+proof fn histories_go_by_tenant(records: [Record], now: Int) {
+  spec all = records.flat_map(record => record.history)
+
+  require every id, record in records { history_is_in_order(id, record, now) }
+
+  claim every entry in all { entry.tenant < records.size }
+  claim every j in 0..all.size, i in 0..j {
+    all[i].quarter != all[j].quarter or all[i].tenant < all[j].tenant
+  }
+
+  decreases records.size
+
+  if records.size > 0 { histories_go_by_tenant(records[..records.size - 1], now) }
 }
