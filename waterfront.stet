@@ -1,7 +1,8 @@
 // Advances a redeveloping harbor district a quarter at a time, and records who has to move and why.
 
 part district/matching, district/quarter, district/rebuilding
-part promises/parcels, promises/reports, promises/seekers, promises/state, promises/tenants
+part promises/parcels, promises/refusals, promises/reports
+part promises/seekers, promises/state, promises/tenants
 part proofs/matching, proofs/reports
 
 import ./district/appeal { Work }
@@ -91,9 +92,15 @@ pub data Summary { quarter: Size, housed: Size, searching: Size, left: Size, vac
 export fn District.new(rules: Rules, parcels: [Parcel]) -> District fails Refusal {
   claim fails == (rules.lease_quarters == 0)
   claim if succeeds {
-    result.sites.size == parcels.size and every id, parcel in parcels {
-      result.sites[id].has_water_access == parcel.has_water_access
-    }
+    result.sites.size == parcels.size
+      and every id, parcel in parcels { is_as_given(result.sites[id], parcel) }
+  }
+
+  claim if succeeds {
+    result.rules == rules
+      and result.quarter == 0
+      and result.records.size == 0
+      and result.unopened_works.size == 0
   }
 
   if rules.lease_quarters == 0 { fail :zero_quarters }
@@ -113,12 +120,18 @@ export fn District.add_seeker(edit self, tenant: Tenant) -> TenantId {
 // or the cap.
 export fn District.add_resident(edit self, tenant: Tenant, tenancy: Tenancy) -> TenantId
     fails Refusal {
+  claim match refusal_of_resident(tenant.kind, tenancy, old @sites) {
+    some(refusal) => fails Refusal(reason) and reason == refusal
+    none => succeeds
+  }
+
   claim if fails { identical(self, old self) }
   claim if succeeds {
     result == old @records.size
       and @records.size == result + 1
       and @records[result].kind == tenant.kind
       and @records[result].budget == tenant.budget
+      and @records[result].history.size == 0
       and @records[result].status is :housed(signed)
       and signed.parcel == tenancy.parcel
       and signed.rent == tenancy.rent
@@ -137,11 +150,16 @@ export fn District.add_resident(edit self, tenant: Tenant, tenancy: Tenancy) -> 
   id
 }
 
-export fn District.add_work(edit self, work: Work) { @unopened_works.push(work) }
+export fn District.add_work(edit self, work: Work) {
+  claim @unopened_works == old @unopened_works + [work]
+
+  @unopened_works.push(work)
+}
 
 // Sets the most that any lease on a parcel may be signed or renewed for, or with none, lifts its
 // protection. A lease that's running keeps its rent.
 export fn District.set_cap(edit self, parcel: Int, cap: u32?) fails Refusal {
+  claim if 0 <= parcel < @sites.size { succeeds } else { fails :unknown_parcel }
   claim if succeeds { @sites[parcel].cap == cap } else { identical(self, old self) }
   claim every other, site in old @sites { other == parcel or @sites[other].cap == site.cap }
 
@@ -151,7 +169,13 @@ export fn District.set_cap(edit self, parcel: Int, cap: u32?) fails Refusal {
 
 // Says what a parcel's owner would build, in place of any plan that hasn't been started.
 export fn District.set_plan(edit self, parcel: Int, plan: Plan) fails Refusal {
-  claim if fails { identical(self, old self) }
+  claim match refusal_of_plan(parcel, plan, old @sites) {
+    some(refusal) => fails Refusal(reason) and reason == refusal
+    none => succeeds
+  }
+
+  claim if succeeds { @sites[parcel].stage == :planned(plan) } else { identical(self, old self) }
+  claim every other, site in old @sites { other == parcel or @sites[other].stage == site.stage }
 
   id = @known_parcel(parcel)
   if plan.quarters == 0 { fail :zero_quarters }

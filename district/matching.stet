@@ -5,10 +5,6 @@ part of waterfront
 // A parcel that has a unit to let.
 type Offer { parcel: ParcelId, rent: Int }
 
-spec fn is_to_let(site: Site) -> Bool {
-  site.stage is :settled | :planned(_) and any occupant in site.occupants { occupant is none }
-}
-
 spec fn vacancies_now(sites: [Site]) -> [Bool] { sites.map(site => is_to_let(site)) }
 
 // There's one offer for each parcel that has a unit to let, and the best comes first.

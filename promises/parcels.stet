@@ -100,3 +100,12 @@ spec fn has_same_occupants(before: Site, after: Site) -> Bool {
   after.occupants == before.occupants
     or (after.occupants.size == 0 and every occupant in before.occupants { occupant is none })
 }
+
+spec fn is_as_given(site: Site, parcel: Parcel) -> Bool {
+  site.at == parcel.at
+    and site.has_water_access == parcel.has_water_access
+    and site.building == parcel.building
+    and site.appeal == 0
+    and site.cap is none
+    and site.stage is :settled
+}

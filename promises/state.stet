@@ -59,6 +59,10 @@ spec fn standing_units(site: Site) -> Int {
 
 spec fn has_its_units(site: Site) -> Bool { site.occupants.size == standing_units(site) }
 
+spec fn is_to_let(site: Site) -> Bool {
+  site.stage is :settled | :planned(_) and any occupant in site.occupants { occupant is none }
+}
+
 // The outcome of a tenant's last displacement agrees with where it is now.
 spec fn history_is_up_to_date(record: Record) -> Bool {
   if record.history.size > 0 {
