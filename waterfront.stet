@@ -39,6 +39,9 @@ pub type District {
   claim every pub method { @rules == old @rules }
   claim every pub method except [advance] { @quarter == old @quarter }
   claim every pub method except [advance] { (old @records).is_prefix_of(@records) }
+  claim every pub method except [advance, set_plan] {
+    every parcel, before in old @sites { @sites[parcel].stage == before.stage }
+  }
   claim every pub method except [set_cap] { has_same_caps(old @sites, @sites) }
   claim every pub method {
     every parcel, before in old @sites {
@@ -212,6 +215,7 @@ export fn District.advance(edit self) -> Summary {
 
   // No plan that pays is kept waiting.
   claim every parcel, before in old @sites { clears_if_it_pays(before, @sites[parcel], @rules) }
+  claim every parcel, before in old @sites { builds_on_time(before, @sites[parcel], @quarter) }
 
   @quarter += 1
   @finish_construction()

@@ -17,6 +17,7 @@ fn District.finish_construction(edit self) {
 }
 
 fn District.start_rebuilding(edit self) {
+  proved require every site in @sites { not is_due_to_open(site, @quarter) }
   claim identical(@records, old @records) and @quarter == old @quarter
   claim has_same_caps(old @sites, @sites)
   claim every parcel, before in old @sites { @sites[parcel].appeal == before.appeal }
@@ -26,6 +27,8 @@ fn District.start_rebuilding(edit self) {
       and clears_if_it_pays(before, @sites[parcel], @rules)
       and builds_only_what_was_planned(before, @sites[parcel])
   }
+
+  claim every parcel, before in old @sites { builds_on_time(before, @sites[parcel], @quarter) }
 
   for parcel in 0..@sites.size {
     @give_notice_if_worthwhile(parcel)

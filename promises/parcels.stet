@@ -109,3 +109,22 @@ spec fn is_as_given(site: Site, parcel: Parcel) -> Bool {
     and site.cap is none
     and site.stage is :settled
 }
+
+// Compares one parcel at the start and the end of the quarter `now`. Clearing is never called off,
+// construction starts as soon as the parcel is empty, and it takes just as long as the plan says.
+spec fn builds_on_time(before: Site, after: Site, now: Int) -> Bool {
+  match before.stage {
+    :settled => after.stage is :settled
+    :planned(plan) => after.stage == before.stage or is_under_way(plan, after, now)
+    :clearing(plan) => is_under_way(plan, after, now)
+    :under_construction(opens) => after.stage == if opens <= now { :settled } else { before.stage }
+  }
+}
+
+spec fn is_under_way(plan: Plan, site: Site, now: Int) -> Bool {
+  match site.stage {
+    :clearing(_) => any occupant in site.occupants { occupant is not none }
+    :under_construction(opens) => opens == now + plan.quarters
+    else => false
+  }
+}
