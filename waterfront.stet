@@ -1,11 +1,11 @@
 // Advances a redeveloping harbor district a quarter at a time, and records who has to move and why.
 
 part district/matching, district/quarter, district/rebuilding
-part promises/parcels, promises/refusals, promises/reports
+part promises/appeal, promises/parcels, promises/refusals, promises/reports
 part promises/seekers, promises/state, promises/tenants
-part proofs/matching, proofs/reports
+part proofs/matching, proofs/rebuilding, proofs/reports
 
-import ./district/appeal { Work }
+import ./district/appeal { Point, Work, lift_from }
 import ./district/parcels { Building, Parcel, ParcelId, Plan, Site, Stage, TenantId, Use }
 import ./district/tenants { Departure, Displacement, Kind, Lease, Record, Shortage, Status, Tenant }
 
@@ -39,6 +39,10 @@ pub type District {
   claim every pub method { @rules == old @rules }
   claim every pub method except [advance] { @quarter == old @quarter }
   claim every pub method except [advance] { (old @records).is_prefix_of(@records) }
+  claim every pub method except [advance] {
+    every parcel, before in old @sites { @sites[parcel].appeal == before.appeal }
+  }
+  claim every pub method except [advance, add_work] { @unopened_works == old @unopened_works }
   claim every pub method except [advance, set_plan] {
     every parcel, before in old @sites { @sites[parcel].stage == before.stage }
   }
@@ -217,6 +221,14 @@ export fn District.advance(edit self) -> Summary {
   claim every parcel, before in old @sites { clears_if_it_pays(before, @sites[parcel], @rules) }
   claim every parcel, before in old @sites { builds_on_time(before, @sites[parcel], @quarter) }
 
+  // Each work lifts its surroundings once, in the quarter that it's due.
+  claim every parcel, before in old @sites {
+    @sites[parcel].appeal == before.appeal + lift_due(old @unopened_works, before.at, @quarter)
+  }
+
+  claim @unopened_works
+    == (old @unopened_works).filter(work => work.opens > @quarter) + works_begun(old @sites, @sites)
+
   @quarter += 1
   @finish_construction()
   @open_works()
@@ -225,6 +237,7 @@ export fn District.advance(edit self) -> Summary {
   @match_seekers()
   spec matched = self
   @start_rebuilding()
+  proof same_works_are_begun(old @sites, @sites, matched.sites, @sites)
   proof serving_shows_at_the_end(old self, renewed, matched, self)
   @summary()
 }

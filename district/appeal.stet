@@ -19,8 +19,21 @@ pub data Work {
   opens: Int,
 }
 
+// A lift fades in a straight line to nothing at its reach. Both it and the distance are rounded
+// toward zero.
+pub spec fn lift_from(work: Work, place: Point) -> Int {
+  opaque
+  reach = Int(work.influence.reach)
+  east = Int(place.x) - work.at.x
+  north = Int(place.y) - work.at.y
+  squared = east * east + north * north
+  if squared >= reach * reach { return 0 }
+  work.influence.lift * (reach - squared.isqrt()) / reach
+}
+
 // Returns the percentage that a work adds to rents at a place.
 pub fn Work.lift_at(self, place: Point) -> Int {
+  claim result == lift_from(self, place)
   claim min(@influence.lift, 0) <= result <= max(@influence.lift, 0)
 
   reach = Int(@influence.reach)

@@ -9,8 +9,18 @@ fn District.open_works(edit self) {
     @sites[parcel].stage == before.stage and @sites[parcel].building == before.building
   }
 
+  claim every parcel, before in old @sites {
+    @sites[parcel].appeal == before.appeal + lift_due(old @unopened_works, before.at, @quarter)
+  }
+
+  claim @unopened_works == (old @unopened_works).filter(work => work.opens > @quarter)
+
   now = @quarter
-  for work in @unopened_works {
+  for at, work in @unopened_works {
+    invariant every parcel, before in old @sites {
+      @sites[parcel].appeal == before.appeal + lift_due(@unopened_works[..at], before.at, now)
+    }
+
     if work.opens > now { continue }
     for edit site in @sites { site.appeal += work.lift_at(site.at) }
   }

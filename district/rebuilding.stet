@@ -8,7 +8,8 @@ fn District.finish_construction(edit self) {
   claim identical(@records, old @records) and @quarter == old @quarter
   claim has_same_caps(old @sites, @sites)
   claim every parcel, before in old @sites {
-    @sites[parcel].building == before.building
+    @sites[parcel].appeal == before.appeal
+      and @sites[parcel].building == before.building
       and @sites[parcel].stage
         == if is_due_to_open(before, @quarter) { :settled } else { before.stage }
   }
@@ -16,24 +17,53 @@ fn District.finish_construction(edit self) {
   for parcel in 0..@sites.size { @sites[parcel].finish_if_ready(@quarter) }
 }
 
+// All that the last step of a quarter may do to a parcel.
+spec fn is_rebuilt_by_the_rules(before: Site, after: Site, now: Int, rules: Rules) -> Bool {
+  after.cap == before.cap
+    and after.appeal == before.appeal
+    and has_same_occupants(before, after)
+    and clears_only_if_it_pays(before, after, rules)
+    and clears_if_it_pays(before, after, rules)
+    and builds_only_what_was_planned(before, after)
+    and builds_on_time(before, after, now)
+}
+
 fn District.start_rebuilding(edit self) {
   proved require every site in @sites { not is_due_to_open(site, @quarter) }
   claim identical(@records, old @records) and @quarter == old @quarter
-  claim has_same_caps(old @sites, @sites)
-  claim every parcel, before in old @sites { @sites[parcel].appeal == before.appeal }
-  claim every parcel, before in old @sites { has_same_occupants(before, @sites[parcel]) }
   claim every parcel, before in old @sites {
-    clears_only_if_it_pays(before, @sites[parcel], @rules)
-      and clears_if_it_pays(before, @sites[parcel], @rules)
-      and builds_only_what_was_planned(before, @sites[parcel])
+    is_rebuilt_by_the_rules(before, @sites[parcel], @quarter, @rules)
   }
 
-  claim every parcel, before in old @sites { builds_on_time(before, @sites[parcel], @quarter) }
+  claim @unopened_works == old @unopened_works + works_begun(old @sites, @sites)
 
   for parcel in 0..@sites.size {
-    @give_notice_if_worthwhile(parcel)
-    @demolish_if_cleared(parcel)
+    invariant every other, before in old @sites {
+      if other < parcel {
+        is_rebuilt_by_the_rules(before, @sites[other], @quarter, @rules)
+      } else {
+        identical(@sites[other], before)
+      }
+    }
+
+    invariant @unopened_works
+      == old @unopened_works + works_begun((old @sites)[..parcel], @sites[..parcel])
+
+    spec sites = @sites
+    @rebuild(parcel)
+    proof one_more_is_begun(old @sites, sites, @sites, parcel)
   }
+}
+
+fn District.rebuild(edit self, parcel: ParcelId) {
+  proved require parcel < @sites.size and not is_due_to_open(@sites[parcel], @quarter)
+  claim identical(@records, old @records) and @quarter == old @quarter
+  claim every other, before in old @sites { other == parcel or identical(@sites[other], before) }
+  claim is_rebuilt_by_the_rules((old @sites)[parcel], @sites[parcel], @quarter, @rules)
+  claim @unopened_works == old @unopened_works + work_begun((old @sites)[parcel], @sites[parcel])
+
+  @give_notice_if_worthwhile(parcel)
+  @demolish_if_cleared(parcel)
 }
 
 fn District.give_notice_if_worthwhile(edit self, parcel: ParcelId) {

@@ -3,8 +3,9 @@
 part of waterfront
 
 spec fn has_same_shoreline(before: [Site], after: [Site]) -> Bool {
-  after.size == before.size
-    and every parcel, site in before { after[parcel].has_water_access == site.has_water_access }
+  after.size == before.size and every parcel, site in before {
+    after[parcel].at == site.at and after[parcel].has_water_access == site.has_water_access
+  }
 }
 
 spec fn has_same_caps(before: [Site], after: [Site]) -> Bool {
