@@ -216,6 +216,9 @@ export fn District.advance(edit self) -> Summary {
   claim every id, before in old @records { ends_its_turn(before, @records[id], @quarter, @rules) }
 
   claim serves_every_seeker(old @records, @records, @quarter, old @sites, @sites)
+  claim every id, before in old @records { is_not_passed_over(before, @records[id], @sites) } by {
+    no_vacancy_is_left_over(id, old self, self)
+  }
 
   // No plan that pays is kept waiting.
   claim every parcel, before in old @sites { clears_if_it_pays(before, @sites[parcel], @rules) }

@@ -127,3 +127,15 @@ spec fn is_preferred(parcel: Int, other: Int, start: [Site], end: [Site]) -> Boo
   other_rent = rent_asked(other, start, end)
   rent < other_rent or (rent == other_rent and parcel < other)
 }
+
+// Whatever the order of the turns, nobody is left searching, or gives up, while a unit that it
+// could use and afford stays to let.
+spec fn is_not_passed_over(before: Record, after: Record, sites: [Site]) -> Bool {
+  if before.status is not :left(_) and after.status is not :housed(_) {
+    every site in sites {
+      if is_to_let(site) and suits(after.kind, site) {
+        unit_rent(site.building, site) > after.budget
+      }
+    }
+  }
+}

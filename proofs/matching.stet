@@ -228,3 +228,26 @@ proof fn serving_shows_at_the_end(
     )
   }
 }
+
+// A unit that's still to let when the quarter ends was vacant at every turn.
+proof fn no_vacancy_is_left_over(id: Int, start: District, end: District) {
+  spec waits = waits_before_turns(start.records, end.records)
+  spec vacancies = vacancies_at_turn(id, waits, end.quarter, start.sites, end.sites)
+
+  require 0 <= id < start.records.size, end.records.size == start.records.size
+  require has_same_shoreline(start.sites, end.sites)
+  require every parcel, site in start.sites {
+    if is_to_let(end.sites[parcel]) {
+      is_open(site, end.quarter) and end.sites[parcel].building == site.building
+    }
+  }
+
+  require is_treated_fairly(id, start.records[id], end.records[id], end.quarter, start.sites)
+  require serves_every_seeker(start.records, end.records, end.quarter, start.sites, end.sites)
+
+  claim is_not_passed_over(start.records[id], end.records[id], end.sites)
+
+  prove every parcel, site in end.sites {
+    if is_to_let(site) { vacancies[parcel] }
+  }
+}
