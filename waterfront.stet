@@ -35,7 +35,7 @@ pub type District {
   claim every record in @records { history_is_up_to_date(record) }
   claim every id, record in @records { history_is_in_order(id, record, @quarter) }
   claim every site in @sites { has_its_units(site) }
-  claim every pub method { has_same_shoreline(old @sites, @sites) }
+  claim every pub method { has_same_map(old @sites, @sites) }
   claim every pub method { @rules == old @rules }
   claim every pub method except [advance] { @quarter == old @quarter }
   claim every pub method except [advance] { (old @records).is_prefix_of(@records) }
@@ -54,6 +54,7 @@ pub type District {
         and builds_only_what_was_planned(before, @sites[parcel])
     }
   }
+  // Not even the caller can put a new tenant in a building that's being cleared.
   claim every pub method {
     every id, record in @records {
       if id >= old @records.size and record.status is :housed(lease) {
@@ -97,7 +98,7 @@ pub data ParcelReport {
 pub data Summary { quarter: Size, housed: Size, searching: Size, left: Size, vacant_units: Size }
 
 export fn District.new(rules: Rules, parcels: [Parcel]) -> District fails Refusal {
-  claim fails == (rules.lease_quarters == 0)
+  claim if rules.lease_quarters == 0 { fails :zero_quarters } else { succeeds }
   claim if succeeds {
     result.sites.size == parcels.size
       and every id, parcel in parcels { is_as_given(result.sites[id], parcel) }
@@ -117,7 +118,9 @@ export fn District.new(rules: Rules, parcels: [Parcel]) -> District fails Refusa
 // Adds a tenant who starts looking for a unit in the next quarter.
 export fn District.add_seeker(edit self, tenant: Tenant) -> TenantId {
   claim result == old @records.size
-  claim @records == old @records + [Record { kind: tenant.kind, budget: tenant.budget }]
+  claim @records
+    == old @records
+      + [Record { kind: tenant.kind, budget: tenant.budget, status: :searching(0), history: [] }]
 
   @records.push(Record { kind: tenant.kind, budget: tenant.budget })
   @records.size - 1
@@ -213,14 +216,14 @@ export fn District.advance(edit self) -> Summary {
     )
   }
 
+  // Each seeker has one turn, and gets the best vacancy that there is then.
   claim every id, before in old @records { ends_its_turn(before, @records[id], @quarter, @rules) }
-
   claim serves_every_seeker(old @records, @records, @quarter, old @sites, @sites)
   claim every id, before in old @records { is_not_passed_over(before, @records[id], @sites) } by {
     no_vacancy_is_left_over(id, old self, self)
   }
 
-  // No plan that pays is kept waiting.
+  // No plan that pays is kept waiting, and nor is its construction.
   claim every parcel, before in old @sites { clears_if_it_pays(before, @sites[parcel], @rules) }
   claim every parcel, before in old @sites { builds_on_time(before, @sites[parcel], @quarter) }
 

@@ -2,7 +2,7 @@
 
 part of waterfront
 
-spec fn has_same_shoreline(before: [Site], after: [Site]) -> Bool {
+spec fn has_same_map(before: [Site], after: [Site]) -> Bool {
   after.size == before.size and every parcel, site in before {
     after[parcel].at == site.at and after[parcel].has_water_access == site.has_water_access
   }

@@ -83,9 +83,7 @@ proof fn served_on_the_same_terms(
   other_start: [Site],
   other_end: [Site],
 ) {
-  require has_same_shoreline(start, other_start),
-    has_same_caps(end, other_end),
-    start.size == end.size
+  require has_same_map(start, other_start), has_same_caps(end, other_end), start.size == end.size
   require every parcel, site in start {
     other_start[parcel].building == site.building and other_end[parcel].appeal == end[parcel].appeal
   }
@@ -114,7 +112,7 @@ proof fn a_turn_serves(
   spec waits = waits_before_turns(start.records, start.records)
 
   require 0 <= id < before.records.size, after.records.size == before.records.size
-  require has_same_terms(start.sites, before.sites), has_same_shoreline(start.sites, before.sites)
+  require has_same_terms(start.sites, before.sites), has_same_map(start.sites, before.sites)
   require every site in start.sites { not is_due_to_open(site, now) }
   require every other, record in before.records {
     if record.status is :housed(_) { is_ahead(other, id, waits) }
@@ -193,7 +191,7 @@ proof fn serving_shows_at_the_end(
 
   require identical(end.records, matched.records)
   require waits == waits_before_turns(renewed.records, matched.records)
-  require has_same_shoreline(renewed.sites, start.sites), has_same_caps(matched.sites, end.sites)
+  require has_same_map(renewed.sites, start.sites), has_same_caps(matched.sites, end.sites)
   require matched.sites.size == start.sites.size
   require every parcel, site in start.sites {
     is_open(site, now) == is_open(renewed.sites[parcel], now)
@@ -235,7 +233,7 @@ proof fn no_vacancy_is_left_over(id: Int, start: District, end: District) {
   spec vacancies = vacancies_at_turn(id, waits, end.quarter, start.sites, end.sites)
 
   require 0 <= id < start.records.size, end.records.size == start.records.size
-  require has_same_shoreline(start.sites, end.sites)
+  require has_same_map(start.sites, end.sites)
   require every parcel, site in start.sites {
     if is_to_let(end.sites[parcel]) {
       is_open(site, end.quarter) and end.sites[parcel].building == site.building
