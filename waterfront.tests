@@ -270,3 +270,52 @@ test "an empty lot is built on at once, and its cap binds the new building" {
   district.skip(2)
   expect district.lease(id).rent == 800
 }
+
+test "a reason for leaving names no unit that was taken at an earlier turn" {
+  is_first = each(false, true)
+  var district = District(Rules { ..rules, patience: 0 }, [homes(0, 1, 600), homes(0, 1, 900)])
+  if not is_first { _ = district.add_seeker(household(600)) }
+  id = district.add_seeker(household(599))
+  if is_first { _ = district.add_seeker(household(600)) }
+  district.skip(1)
+  reason: Shortage = :nothing_affordable(if is_first { 600 } else { 900 })
+  expect district.tenants()[id] == :left(Departure { quarter: 1, reason })
+}
+
+test "the history names the rent of the old building, though it comes down in that quarter" {
+  var district = District(Rules { ..rules, patience: 0 }, [homes(0)])
+  _ = district.add_resident(household(999), tenancy(0, 1, rent: 900))
+  district.set_plan(0, lofts(cost: 0))
+  district.skip(1)
+  expect district.parcels()[0]
+    is ParcelReport { stage: :under_construction(3), asking_rent: 2000, .. }
+  entry = district.displacements()[0]
+  expect entry.cause == :priced_out(1000)
+  expect entry.outcome == :left(Departure { quarter: 1, reason: :nothing_affordable(1000) })
+}
+
+test "a lease that's renewed in the quarter that clearing starts runs its full term" {
+  var district = District(rules, [homes(0)])
+  id = district.add_resident(household(1000), tenancy(0, 1))
+  district.set_plan(0, lofts(cost: 0))
+  district.skip(4)
+  expect district.stage() is :clearing(_) and district.lease(id).ends == 5
+  district.skip(1)
+  expect district.displacements().map(each => (each.quarter, each.cause)) == [(5, :rebuilding)]
+}
+
+test "a work at the end of time never opens, and one from its start opens once" {
+  var district = District(rules, [homes(0)])
+  district.add_work(promenade(opens: Int.max_value()))
+  district.add_work(promenade(opens: Int.min_value(), lift: 10))
+  district.skip(each(1, 9))
+  expect district.asking_rents() == [1100]
+}
+
+test "a tenant with no money keeps a unit that a nuisance has made free" {
+  var district = District(Rules { ..rules, lease_quarters: 1 }, [homes(0)])
+  district.add_work(promenade(opens: 1, lift: -32768))
+  id = district.add_seeker(household(0))
+  district.skip(3)
+  expect district.lease(id) == Lease { parcel: 0, unit: 0, rent: 0, ends: 4 }
+}
