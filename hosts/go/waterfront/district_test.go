@@ -54,6 +54,22 @@ func TestAWorkRaisesNearbyRents(t *testing.T) {
 	})
 }
 
+func TestNegativeNumbersKeepTheirSign(t *testing.T) {
+	d := newDistrict(t, homes(-60, 1, 1000))
+	must(d.AddResident(Tenant{Household, 700}, Tenancy{0, 700, 1}))
+	freightRoad := Work{At: Point{X: 0, Y: -80}, Influence: Influence{Lift: -40, Reach: 200}, Opens: -1}
+	wantError(t, d.AddWork(freightRoad), nil)
+	must(d.Advance())
+	wantEqual(t, must(d.Parcels())[0], ParcelReport{Units: 1, Appeal: -20, AskingRent: 800})
+	wantEqual(t, must(d.Displacements())[0].Appeal, -20)
+}
+
+func TestACapOfNothingIsStillACap(t *testing.T) {
+	d := newDistrict(t, homes(0, 1, 1000))
+	wantError(t, d.SetCap(0, 0), nil)
+	wantEqual(t, must(d.Parcels())[0], ParcelReport{Units: 1, IsProtected: true})
+}
+
 func TestAnEmptyDistrictAdvances(t *testing.T) {
 	d := newDistrict(t)
 	wantEqual(t, must(d.Advance()), Summary{Quarter: 1})

@@ -36,6 +36,37 @@ func TestSeveralGoroutinesShareADistrict(t *testing.T) {
 	wantEqual(t, must(d.Summary()), Summary{Quarter: callers * rounds, Housed: units, Searching: callers*rounds - units})
 }
 
+// Each caller closes the district under the others' feet. A call either finishes or is refused.
+func TestADistrictIsClosedWhileOthersUseIt(t *testing.T) {
+	const callers, rounds = 8, 20
+	for range 50 {
+		d := newDistrict(t, homes(0, 10, 1000))
+		var group sync.WaitGroup
+		for range callers {
+			group.Add(1)
+			go func() {
+				defer group.Done()
+				for range rounds {
+					_, seekerErr := d.AddSeeker(Tenant{Household, 1000})
+					_, advanceErr := d.Advance()
+					_, parcelsErr := d.Parcels()
+					_, historyErr := d.Displacements()
+					for _, err := range []error{seekerErr, advanceErr, parcelsErr, historyErr} {
+						if err != nil && err != ErrClosed {
+							t.Error(err)
+						}
+					}
+				}
+				d.Close()
+				if _, err := d.Summary(); err != ErrClosed {
+					t.Errorf("got the error %v after Close", err)
+				}
+			}()
+		}
+		group.Wait()
+	}
+}
+
 func TestTheLargestNumbersDoNotOverflow(t *testing.T) {
 	corner := Point{math.MinInt32, math.MaxInt32}
 	tower := Building{Homes, math.MaxUint16, math.MaxUint32}
