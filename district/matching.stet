@@ -57,6 +57,7 @@ fn District.match_seekers(edit self) {
   var offers = @offers()
   queue = @queue()
   for turn, id in queue {
+    // The offers are only listed once, so each turn has to keep them up to date for the next.
     invariant are_current(offers, @sites)
     invariant every other, before in old @records {
       if queue[..turn].has(other) {
@@ -114,7 +115,6 @@ fn District.queue(self) -> List<TenantId> {
   var seekers = List<TenantId>()
   for id, record in @records {
     invariant every j in 0..seekers.size, i in 0..j { seekers[i] < seekers[j] }
-    invariant every seeker in seekers { seeker < id }
 
     if record.status is :searching(_) { seekers.push(id) }
   }

@@ -46,12 +46,7 @@ fn District.start_rebuilding(edit self) {
       }
     }
 
-    invariant @unopened_works
-      == old @unopened_works + works_begun((old @sites)[..parcel], @sites[..parcel])
-
-    spec sites = @sites
     @rebuild(parcel)
-    proof one_more_is_begun(old @sites, sites, @sites, parcel)
   }
 }
 

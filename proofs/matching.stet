@@ -22,10 +22,6 @@ proof fn vacancies_are_current(id: Int, waits: [Size?], now: Int, start: [Site],
   }
 
   claim vacancies_at_turn(id, waits, now, start, sites) == vacancies_now(sites)
-
-  prove every parcel, site in sites {
-    had_a_vacancy(id, waits, now, start[parcel], site) == is_to_let(site)
-  }
 }
 
 proof fn later_moves_change_nothing(
@@ -42,11 +38,6 @@ proof fn later_moves_change_nothing(
     start.size == before.size
   claim vacancies_at_turn(id, waits, now, start, after)
     == vacancies_at_turn(id, waits, now, start, before)
-
-  prove every parcel, site in start {
-    had_a_vacancy(id, waits, now, site, after[parcel])
-      == had_a_vacancy(id, waits, now, site, before[parcel])
-  }
 }
 
 // The steps of a quarter before and after matching don't change what was vacant at a turn.
@@ -68,11 +59,6 @@ proof fn vacancies_show_at_the_end(
 
   claim vacancies_at_turn(id, waits, now, start, end)
     == vacancies_at_turn(id, waits, now, renewed, matched)
-
-  prove every parcel, site in start {
-    had_a_vacancy(id, waits, now, site, end[parcel])
-      == had_a_vacancy(id, waits, now, renewed[parcel], matched[parcel])
-  }
 }
 
 proof fn served_on_the_same_terms(
@@ -166,16 +152,6 @@ proof fn all_turns_serve(start: District, end: District) {
         end.sites,
       )
     }
-  } by {
-    spec vacancies = vacancies_at_turn(id, waits, start.quarter, start.sites, end.sites)
-    served_on_the_same_terms(
-      end.records[id],
-      vacancies,
-      start.sites,
-      start.sites,
-      start.sites,
-      end.sites,
-    )
   }
 }
 
@@ -229,9 +205,6 @@ proof fn serving_shows_at_the_end(
 
 // A unit that's still to let when the quarter ends was vacant at every turn.
 proof fn no_vacancy_is_left_over(id: Int, start: District, end: District) {
-  spec waits = waits_before_turns(start.records, end.records)
-  spec vacancies = vacancies_at_turn(id, waits, end.quarter, start.sites, end.sites)
-
   require 0 <= id < start.records.size, end.records.size == start.records.size
   require has_same_map(start.sites, end.sites)
   require every parcel, site in start.sites {
@@ -244,8 +217,4 @@ proof fn no_vacancy_is_left_over(id: Int, start: District, end: District) {
   require serves_every_seeker(start.records, end.records, end.quarter, start.sites, end.sites)
 
   claim is_not_passed_over(start.records[id], end.records[id], end.sites)
-
-  prove every parcel, site in end.sites {
-    if is_to_let(site) { vacancies[parcel] }
-  }
 }

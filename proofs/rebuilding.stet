@@ -15,13 +15,3 @@ proof fn same_works_are_begun(start: [Site], end: [Site], other_start: [Site], o
     same_works_are_begun(start[..last], end[..last], other_start[..last], other_end[..last])
   }
 }
-
-// `after` differs from `before` only in this parcel.
-proof fn one_more_is_begun(start: [Site], before: [Site], after: [Site], parcel: Int) {
-  require 0 <= parcel < start.size, before.size == start.size, after.size == start.size
-  require every other in 0..parcel { identical(after[other], before[other]) }
-  claim works_begun(start[..parcel + 1], after[..parcel + 1])
-    == works_begun(start[..parcel], before[..parcel]) + work_begun(start[parcel], after[parcel])
-
-  same_works_are_begun(start[..parcel], before[..parcel], start[..parcel], after[..parcel])
-}

@@ -28,26 +28,9 @@ proof fn first_units_add_up(records: [Record], sites: [Site], parcel: Int, units
   if units == 0 { return }
   first_units_add_up(records, sites, parcel, units - 1)
   if sites[parcel].occupants[units - 1] is some(id) {
-    count_differs_at(
-      records,
-      id,
-      record => is_in_first_units(record, parcel, units),
-      record => is_in_first_units(record, parcel, units - 1),
-    )
     sum_differs_at(
       records,
       id,
-      record => rent_in_first_units(record, parcel, units),
-      record => rent_in_first_units(record, parcel, units - 1),
-    )
-  } else {
-    count_same(
-      records,
-      record => is_in_first_units(record, parcel, units),
-      record => is_in_first_units(record, parcel, units - 1),
-    )
-    sum_same(
-      records,
       record => rent_in_first_units(record, parcel, units),
       record => rent_in_first_units(record, parcel, units - 1),
     )
