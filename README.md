@@ -97,16 +97,42 @@ These formulas are invented, and haven't been fitted to a real city.
 A district of 10,000 parcels and 190,000 tenants plays ten years in about three seconds.
 
 ## What's proved
-These hold of the Stet library, for any calls in any order.
+These hold of the Stet library, for any calls in any order. The claims are in waterfront.stet, and their terms are in promises/.
 
+**Leases**
 - A tenant keeps its unit and its rent until its lease ends, and no quarter finishes with a renewal overdue.
-- Every lease that the library signs or renews is within the parcel's cap and the tenant's budget. Only the caller changes a cap. The rent that the caller gives for a resident is taken as it is.
-- A boatyard is never on a parcel without water access.
+- A lease that ends is renewed, for the same unit, whenever the tenant can pay the asking rent and the parcel isn't being cleared.
+- Every lease that the library signs or renews is at that quarter's asking rent, lasts `LeaseQuarters`, and is within the parcel's cap and the tenant's budget. Only the caller changes a cap. The rent and the length that the caller gives for a resident are taken as they are.
+- A household is only ever in homes, and a workshop or a boatyard in workspace. A boatyard is never on a parcel without water access.
 - Every tenant is in exactly one unit that exists, is searching or has left. No unit has two tenants, no tenant is dropped, and one that has left never returns.
-- A tenant that loses its unit gets exactly one entry in the history, with the quarter, the lease and a cause: either the building was being cleared, or the entry names a rent that's over the budget and within the cap. Entries are never lost, and only an open search's outcome changes.
-- A parcel starts clearing only if its plan's gain is above zero and meets the required return, at the parcel's appeal and cap in that quarter, and every such plan starts in that quarter. It's never cleared for a building that has neither more units nor a higher base rent. A building is replaced only by the one in its plan.
 
-## What's only tested
-The formulas above are tested against a plain model, on generated districts: appeal, the amount of a rent, the length of a lease, who gets which vacancy, when and why a seeker gives up, when construction starts and ends, and the totals for parcels and the district. The Go wrapper is only tested too.
+**Searches**
+- Every seeker has one turn a quarter, in the order of step 3, and gets the best parcel that has a vacancy at that turn and that it can use and afford.
+- One that gets nothing had no such vacancy. It leaves if its patience is spent, and never sooner. Its reason is true of the vacancies at that turn: none suited it, or the rent that's named is the lowest of those that did, and is over its budget.
+- No quarter ends with someone still searching, or just gone, while a unit that it could use and afford is to let.
 
-Arithmetic overflow and three internal assumptions are checked at run time. It would take millions of the strongest works on one spot to overflow a rent. If a check fails or memory runs out, the call returns `ErrStopped` and that district is closed.
+**The history**
+- A tenant that loses its unit gets exactly one entry, with the quarter, the lease, the parcel's appeal and the cause. Either the building was being cleared, or it wasn't, and the entry names the asking rent, which was over the budget.
+- A `Rehoused` outcome names the lease that was signed and the quarter, and a `Left` one is the tenant's own departure. Entries are never lost, and only an open search's outcome changes.
+- `Displacements` returns every entry once, by quarter and then by tenant.
+
+**Appeal and rebuilding**
+- Each work and each finished building changes appeal once, in the quarter that it opens, by the formula of step 1. Nothing else changes appeal, and asking rents follow that step's formula too.
+- A parcel starts clearing only if its plan's gain is above zero and meets the required return, at the parcel's appeal and cap in that quarter, and every such plan starts in that quarter. It's never cleared for a building that has neither more units nor a higher base rent.
+- Once clearing has started, no lease is signed or renewed in that building, and it's never called off. Construction starts in the quarter that the building is empty, and takes as long as the plan says.
+- A building is replaced only by the one in its plan, which opens with all of its units.
+
+**Reports and calls**
+- `Tenants` gives each tenant's status. `Parcels` gives each parcel's stage, use, units, appeal, asking rent and cap, and its occupancy and rent roll are those of the tenants' leases.
+- `Summary` and `Advance` count every tenant once, and their vacant units are the standing units less the housed tenants.
+- A valid call is never refused. One that is refused names a true reason, and changes nothing.
+
+## Where the proofs stop
+They're about calls that return. Arithmetic overflow and three internal assumptions are checked at run time. It would take millions of the strongest works on one spot to overflow a rent. If a check fails or memory runs out, the call returns `ErrStopped` and that district is closed.
+
+These are only tested:
+- That a tenant gets the vacant unit with the lowest number.
+- The Go wrapper: its conversions, its refusal of unknown constants, its lock and `Close`.
+- The demo, and that a district the size of a city plays to the end.
+
+The whole library is also tested against a plain model, on generated districts. The claims and the model both follow this page, so neither says that its formulas are realistic.
