@@ -1,10 +1,11 @@
 // The work of playing a district has to grow about as fast as its size does. A test counts CPU time
 // in steps, so these end the same way on any machine.
 
+import random
 import tasks
 import ../district/appeal { Influence, Point, Work }
-import ../district/parcels { Building, Parcel }
-import ../district/tenants { Tenant }
+import ../district/parcels { Building, Parcel, Plan, Use }
+import ../district/tenants { Kind, Tenant }
 import ../waterfront { District, Refusal, Rules, Summary, Tenancy }
 
 const rules = Rules { lease_quarters: 4, patience: 2, required_return: 8 }
@@ -55,4 +56,64 @@ test "a promenade that prices out a whole city doesn't stall it" {
 test "filling one large building doesn't stall it" {
   expect in_linear_time(20_000, filled_tower)
     == Summary { quarter: 4, housed: 20_000, searching: 0, left: 0, vacant_units: 0 }
+}
+
+// Rents and budgets are drawn from ranges that may or may not overlap.
+fn any_money(edit rng: random.Rng, least: Int) -> u32 { u32(least + rng.below(500)) }
+
+fn any_building(edit rng: random.Rng, units: u16, share_of_homes: F64) -> Building {
+  use: Use = if rng.chance(share_of_homes) { :homes } else { :workspace }
+  Building { use, units, base_rent: any_money(edit rng, 1000) }
+}
+
+fn any_share(edit rng: random.Rng) -> F64 { F64(rng.below(3)) / 2.0 }
+
+// Plays a year of a district that has 20,000 units and as many tenants, and reads its reports. The
+// units may be in one building or in thousands, and few, half or all may suit a tenant or its
+// budget. It has only a few works and plans, since each of those may reach every parcel.
+fn any_district(seed: u64) -> Summary {
+  var rng = random.new(seed)
+  units = [u16(1), 4, 20, 1000, 20_000][rng.below(5)]
+  share_of_homes = any_share(edit rng)
+  share_on_water = any_share(edit rng)
+  var parcels = List<Parcel>()
+  for id in 0..20_000 / Int(units) {
+    parcels.push(Parcel {
+      at: Point { x: i32(id % 200), y: 0 },
+      has_water_access: rng.chance(share_on_water),
+      building: any_building(edit rng, units, share_of_homes),
+    })
+  }
+
+  var district = District(Rules { ..rules, lease_quarters: u16(rng.between(1, 4)) }, parcels)
+  least_budget = rng.between(1, 4) * 500
+  share_of_residents = any_share(edit rng)
+  for _ in 0..20_000 {
+    parcel = rng.below(parcels.size)
+    budget = any_money(edit rng, least_budget)
+    if rng.chance(share_of_residents) {
+      kind: Kind = if parcels[parcel].building.use is :homes { :household } else { :workshop }
+      tenancy = Tenancy { parcel, rent: budget, quarters_left: u16(rng.between(1, 2)) }
+      _ = district.add_resident(Tenant { kind, budget }, tenancy) catch :no_vacant_unit { continue }
+    } else {
+      _ = district.add_seeker(Tenant { kind: Kind.all[rng.below(3)], budget })
+    }
+  }
+
+  for _ in 0..rng.below(4) {
+    influence = Influence { lift: i16(rng.between(-1, 2) * 40), reach: 200 }
+    district.add_work(Work { at: spot, influence, opens: rng.between(1, 3) })
+    building = any_building(edit rng, units, share_of_homes)
+    district.set_plan(rng.below(parcels.size), Plan { building, cost: 0, quarters: 1, influence })
+    district.set_cap(rng.below(parcels.size), any_money(edit rng, 1000))
+  }
+
+  for _ in 0..4 { _ = district.advance() }
+  _ = (district.parcels(), district.tenants(), district.displacements())
+  district.summary()
+}
+
+test "no shape of district stalls the library" (seed: u64) {
+  set_time_limit(120s)
+  expect in_linear_time(20_000, () => any_district(seed)).quarter == 4
 }
