@@ -7,6 +7,7 @@ part proofs/matching, proofs/rebuilding, proofs/reports
 
 import ./district/appeal { Point, Work, lift_from }
 import ./district/parcels { Building, Parcel, ParcelId, Plan, Site, Stage, TenantId, Use }
+import ./district/rent_tree { RentTree }
 import ./district/tenants { Departure, Displacement, Kind, Lease, Record, Shortage, Status, Tenant }
 
 // The terms that apply to the whole district.

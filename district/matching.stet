@@ -2,17 +2,23 @@
 
 part of waterfront
 
-// A parcel that has a unit to let.
+// A parcel that had a unit to let when matching began.
 type Offer { parcel: ParcelId, rent: Int }
+
+// What's to let. A promenade can leave a whole city searching among vacancies that it can't afford,
+// so a turn mustn't read all of the offers.
+type Market {
+  offers: List<Offer>,
+  // For each kind of tenant, the rent of each offer that it can use and that isn't full yet.
+  by_kind: List<RentTree>,
+}
 
 spec fn vacancies_now(sites: [Site]) -> [Bool] { sites.map(site => is_to_let(site)) }
 
 // There's one offer for each parcel that has a unit to let, and the best comes first.
-spec fn are_current(offers: [Offer], sites: [Site]) -> Bool {
+spec fn are_ranked(offers: [Offer], sites: [Site]) -> Bool {
   every offer in offers {
-    offer.parcel < sites.size
-      and offer.rent == rent_asked(offer.parcel, sites, sites)
-      and is_to_let(sites[offer.parcel])
+    offer.parcel < sites.size and offer.rent == rent_asked(offer.parcel, sites, sites)
   }
     and every parcel, site in sites {
       if is_to_let(site) {
@@ -22,6 +28,24 @@ spec fn are_current(offers: [Offer], sites: [Site]) -> Bool {
     and every j in 0..offers.size, i in 0..j {
       is_preferred(offers[i].parcel, offers[j].parcel, sites, sites)
     }
+}
+
+spec fn are_open_to(kind: Kind, rents: [Int?], offers: [Offer], sites: [Site]) -> Bool {
+  rents.size == offers.size and every at, offer in offers {
+    offer.parcel < sites.size
+      and rents[at]
+        == if is_to_let(sites[offer.parcel]) and suits(kind, sites[offer.parcel]) {
+          some(offer.rent)
+        } else {
+          none
+        }
+  }
+}
+
+spec fn is_current(market: Market, sites: [Site]) -> Bool {
+  are_ranked(market.offers, sites) and market.by_kind.size == Kind.all.size and every kind: Kind {
+    are_open_to(kind, market.by_kind[Int(kind)].rents, market.offers, sites)
+  }
 }
 
 // All that a turn may do to a seeker, whatever is on offer.
@@ -54,11 +78,11 @@ fn District.match_seekers(edit self) {
 
   claim serves_every_seeker(old @records, @records, @quarter, old @sites, @sites)
 
-  var offers = @offers()
+  var market = @market()
   queue = @queue()
   for turn, id in queue {
     // The offers are only listed once, so each turn has to keep them up to date for the next.
-    invariant are_current(offers, @sites)
+    invariant is_current(market, @sites)
     invariant every other, before in old @records {
       if queue[..turn].has(other) {
         had_its_turn(other, before, @records[other], @quarter, @rules, old @sites)
@@ -70,7 +94,7 @@ fn District.match_seekers(edit self) {
     invariant every done in queue[..turn] { is_served_so_far(done, old self, self) }
 
     spec before_turn = self
-    @take_turn(id, edit offers)
+    @take_turn(id, edit market)
     proof a_turn_serves(id, queue[..turn], old self, before_turn, self)
   }
 
@@ -78,26 +102,37 @@ fn District.match_seekers(edit self) {
 }
 
 // Moves a seeker into the first offer that it can use and afford, if there is one.
-fn District.take_turn(edit self, id: TenantId, edit offers: List<Offer>) {
+fn District.take_turn(edit self, id: TenantId, edit market: Market) {
   proved require id < @records.size and @records[id].status is :searching(_)
-  proved require are_current(offers, @sites)
+  proved require is_current(market, @sites)
   claim @records.size == old @records.size and @quarter == old @quarter
   claim has_same_terms(old @sites, @sites)
-  claim are_current(offers, @sites)
+  claim is_current(market, @sites)
   claim only_moves_in(id, old @sites, @sites)
   claim every other, before in old @records { other == id or identical(@records[other], before) }
   claim had_its_turn(id, (old @records)[id], @records[id], @quarter, @rules, old @sites)
   claim is_well_served(@records[id], vacancies_now(old @sites), old @sites, old @sites)
 
   Record { kind, budget, .. } = @records[id]
-  found = offers.find_where(offer => offer.rent <= budget and kind.can_use(@sites[offer.parcel]))
-  if found is some(at) {
-    parcel = offers[at].parcel
+  if market.by_kind[Int(kind)].first_within(budget) is some(at) {
+    parcel = market.offers[at].parcel
     @move_in(id, parcel)
-    if @sites[parcel].unit_to_let() is none { offers.remove(at) }
+    if @sites[parcel].unit_to_let() is none { market.withdraw(at) }
   } else {
-    @wait_or_leave(id, offers)
+    @wait_or_leave(id, market.by_kind[Int(kind)])
   }
+}
+
+fn Market.withdraw(edit self, at: Size) {
+  proved require every tree in @by_kind { at < tree.rents.size }
+  claim @offers == old @offers and @by_kind.size == old @by_kind.size
+  claim every kind, before in old @by_kind {
+    @by_kind[kind].rents.size == before.rents.size and every other, rent in before.rents {
+      @by_kind[kind].rents[other] == if other == at { none } else { rent }
+    }
+  }
+
+  for edit tree in @by_kind { tree.set(at, none) }
 }
 
 // Returns the seekers, starting with those who have searched longest. Ties go by id.
@@ -122,9 +157,21 @@ fn District.queue(self) -> List<TenantId> {
   seekers.sorted_by(id => -@records[id].quarters_searched())
 }
 
+fn District.market(self) -> Market {
+  claim is_current(result, @sites)
+
+  offers = @offers()
+  by_kind = Kind.all.map(kind => RentTree(offers.map(offer => {
+    if kind.can_use(@sites[offer.parcel]) { some(offer.rent) } else { none }
+  })))
+
+  Market { offers, by_kind }
+}
+
 // Returns the offers, starting with the most appealing. Ties go to the cheapest, and then by id.
 fn District.offers(self) -> List<Offer> {
-  claim are_current(result, @sites)
+  claim are_ranked(result, @sites)
+  claim every offer in result { is_to_let(@sites[offer.parcel]) }
 
   var offers = List<Offer>()
   for parcel, site in @sites {
@@ -149,7 +196,7 @@ fn District.move_in(edit self, id: TenantId, parcel: ParcelId) {
 }
 
 // Ends the turn of a seeker who could take none of the offers.
-fn District.wait_or_leave(edit self, id: TenantId, offers: [Offer]) {
+fn District.wait_or_leave(edit self, id: TenantId, usable: RentTree) {
   edit record = @records[id]
   quarters = record.quarters_searched()
   if quarters < @rules.patience {
@@ -157,10 +204,8 @@ fn District.wait_or_leave(edit self, id: TenantId, offers: [Offer]) {
     return
   }
 
-  kind = record.kind
-  usable = offers.filter(offer => kind.can_use(@sites[offer.parcel]))
-  reason: Shortage = if usable.min_by(offer => offer.rent) is some(cheapest) {
-    :nothing_affordable(cheapest.rent)
+  reason: Shortage = if usable.lowest() is some(rent) {
+    :nothing_affordable(rent)
   } else {
     :nothing_suitable
   }
