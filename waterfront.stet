@@ -36,6 +36,7 @@ pub type District {
   claim every record in @records { history_is_up_to_date(record) }
   claim every id, record in @records { history_is_in_order(id, record, @quarter) }
   claim every site in @sites { has_its_units(site) }
+  claim every site in @sites { knows_its_first_vacancy(site) }
   claim every pub method { has_same_map(old @sites, @sites) }
   claim every pub method { @rules == old @rules }
   claim every pub method except [advance] { @quarter == old @quarter }
@@ -157,7 +158,7 @@ export fn District.add_resident(edit self, tenant: Tenant, tenancy: Tenancy) -> 
   id = @records.size
   lease = Lease { parcel, unit, rent: tenancy.rent, ends: @quarter + tenancy.quarters_left }
   @records.push(Record { kind: tenant.kind, budget: tenant.budget, status: :housed(lease) })
-  @sites[parcel].occupants[unit] = id
+  @sites[parcel].occupy(unit, id)
   id
 }
 

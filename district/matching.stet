@@ -191,7 +191,7 @@ fn District.move_in(edit self, id: TenantId, parcel: ParcelId) {
   edit site = @sites[parcel]
   unit = site.unit_to_let() else panic("an offer is withdrawn when its parcel is full")
   ends = @quarter + @rules.lease_quarters
-  site.occupants[unit] = id
+  site.occupy(unit, id)
   @records[id].move_in(Lease { parcel, unit, rent: site.asking_rent(), ends }, @quarter)
 }
 

@@ -45,6 +45,8 @@ pub data Site {
   building: Building,
   // Who is in each unit.
   occupants: List<TenantId?>,
+  // The lowest vacant unit, or the number of units if it's full. `occupy` and `vacate` keep it so.
+  first_vacant: Size = 0,
   appeal: Int = 0,
   cap: u32? = none,
   stage: Stage = :settled,
@@ -59,7 +61,19 @@ pub fn Site.is_rebuilding(self) -> Bool { @stage is :clearing(_) | :under_constr
 
 // Returns the first vacant unit, unless the parcel is being rebuilt.
 pub fn Site.unit_to_let(self) -> Size? {
-  if @is_rebuilding() { none } else { @occupants.find_where(occupant => occupant is none) }
+  if @is_rebuilding() or @first_vacant == @occupants.size { none } else { @first_vacant }
+}
+
+pub fn Site.occupy(edit self, unit: Size, tenant: TenantId) {
+  @occupants[unit] = tenant
+  while @first_vacant < @occupants.size and @occupants[@first_vacant] is not none {
+    @first_vacant += 1
+  }
+}
+
+pub fn Site.vacate(edit self, unit: Size) {
+  @occupants[unit] = none
+  @first_vacant = min(@first_vacant, unit)
 }
 
 pub fn Site.vacancies(self) -> Size { @occupants.count(occupant => occupant is none) }

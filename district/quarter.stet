@@ -75,7 +75,7 @@ fn District.renew_if_due(edit self, id: TenantId) {
     })
 
     record.status = :searching(0)
-    site.occupants[lease.unit] = none
+    site.vacate(lease.unit)
   } else {
     ends = @quarter + @rules.lease_quarters
     record.status = :housed(Lease { ..lease, rent: site.asking_rent(), ends })

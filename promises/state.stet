@@ -59,6 +59,13 @@ spec fn standing_units(site: Site) -> Int {
 
 spec fn has_its_units(site: Site) -> Bool { site.occupants.size == standing_units(site) }
 
+spec fn knows_its_first_vacancy(site: Site) -> Bool {
+  first = site.first_vacant
+  first <= site.occupants.size
+    and every unit in 0..first { site.occupants[unit] is not none }
+    and if first < site.occupants.size { site.occupants[first] is none }
+}
+
 spec fn is_to_let(site: Site) -> Bool {
   site.stage is :settled | :planned(_) and any occupant in site.occupants { occupant is none }
 }
