@@ -41,6 +41,8 @@ pub type District {
   claim every pub method { @rules == old @rules }
   claim every pub method except [advance] { @quarter == old @quarter }
   claim every pub method except [advance] { (old @records).is_prefix_of(@records) }
+  // The claims on leases only compare tenants who were there before, so no other call may add one.
+  claim every pub method except [add_seeker, add_resident] { @records.size == old @records.size }
   claim every pub method except [advance] {
     every parcel, before in old @sites { @sites[parcel].appeal == before.appeal }
   }
