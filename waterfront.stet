@@ -148,6 +148,7 @@ export fn District.add_resident(edit self, tenant: Tenant, tenancy: Tenancy) -> 
       and @records[result].history.size == 0
       and @records[result].status is :housed(signed)
       and signed.parcel == tenancy.parcel
+      and is_lowest_vacancy(signed, old @sites)
       and signed.rent == tenancy.rent
       and signed.ends == @quarter + tenancy.quarters_left
   }
@@ -223,6 +224,7 @@ export fn District.advance(edit self) -> Summary {
   // Each seeker has one turn, and gets the best vacancy that there is then.
   claim every id, before in old @records { ends_its_turn(before, @records[id], @quarter, @rules) }
   claim serves_every_seeker(old @records, @records, @quarter, old @sites, @sites)
+  claim gives_the_lowest_units(old @records, @records, @sites)
   claim every id, before in old @records { is_not_passed_over(before, @records[id], @sites) } by {
     no_vacancy_is_left_over(id, old self, self)
   }

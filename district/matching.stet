@@ -77,6 +77,7 @@ fn District.match_seekers(edit self) {
   }
 
   claim serves_every_seeker(old @records, @records, @quarter, old @sites, @sites)
+  claim gives_the_lowest_units(old @records, @records, @sites)
 
   var market = @market()
   queue = @queue()
@@ -92,6 +93,14 @@ fn District.match_seekers(edit self) {
     }
 
     invariant every done in queue[..turn] { is_served_so_far(done, old self, self) }
+    invariant every done in queue[..turn] {
+      has_the_lowest_unit(
+        done,
+        @records[done],
+        waits_before_turns(old @records, old @records),
+        @sites,
+      )
+    }
 
     spec before_turn = self
     @take_turn(id, edit market)
@@ -112,6 +121,7 @@ fn District.take_turn(edit self, id: TenantId, edit market: Market) {
   claim every other, before in old @records { other == id or identical(@records[other], before) }
   claim had_its_turn(id, (old @records)[id], @records[id], @quarter, @rules, old @sites)
   claim is_well_served(@records[id], vacancies_now(old @sites), old @sites, old @sites)
+  claim if @records[id].status is :housed(lease) { is_lowest_vacancy(lease, old @sites) }
 
   Record { kind, budget, .. } = @records[id]
   if market.by_kind[Int(kind)].first_within(budget) is some(at) {

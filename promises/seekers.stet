@@ -128,6 +128,24 @@ spec fn is_preferred(parcel: Int, other: Int, start: [Site], end: [Site]) -> Boo
   rent < other_rent or (rent == other_rent and parcel < other)
 }
 
+// A seeker that moves in gets the lowest vacant unit, so those below it were let before its turn.
+spec fn has_the_lowest_unit(id: Int, seeker: Record, waits: [Size?], sites: [Site]) -> Bool {
+  if seeker.status is :housed(lease) {
+    lease.parcel < sites.size
+      and lease.unit < sites[lease.parcel].occupants.size
+      and every unit in 0..lease.unit {
+        sites[lease.parcel].occupants[unit] is some(other) and is_ahead(other, id, waits)
+      }
+  }
+}
+
+spec fn gives_the_lowest_units(before: [Record], after: [Record], sites: [Site]) -> Bool {
+  waits = waits_before_turns(before, after)
+  every id, wait in waits {
+    if wait is not none { has_the_lowest_unit(id, after[id], waits, sites) }
+  }
+}
+
 // Whatever the order of the turns, nobody is left searching, or gives up, while a unit that it
 // could use and afford stays to let.
 spec fn is_not_passed_over(before: Record, after: Record, sites: [Site]) -> Bool {

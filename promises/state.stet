@@ -66,6 +66,11 @@ spec fn knows_its_first_vacancy(site: Site) -> Bool {
     and if first < site.occupants.size { site.occupants[first] is none }
 }
 
+spec fn is_lowest_vacancy(lease: Lease, sites: [Site]) -> Bool {
+  lease.parcel < sites.size
+    and sites[lease.parcel].occupants.find_where(occupant => occupant is none) == some(lease.unit)
+}
+
 spec fn is_to_let(site: Site) -> Bool {
   site.stage is :settled | :planned(_) and any occupant in site.occupants { occupant is none }
 }
