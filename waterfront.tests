@@ -319,3 +319,26 @@ test "a tenant with no money keeps a unit that a nuisance has made free" {
   district.skip(3)
   expect district.lease(id) == Lease { parcel: 0, unit: 0, rent: 0, ends: 4 }
 }
+
+test "a resident's rent may be over the cap and the budget, but only until its first renewal" {
+  var district = District(rules, [homes(0)])
+  district.set_cap(0, 800)
+  district.skip(each(0, 3))
+  id = district.add_resident(household(900), tenancy(0, 2, rent: 5000))
+  district.skip(1)
+  expect district.lease(id).rent == 5000
+  district.skip(1)
+  expect district.lease(id).rent == 800
+}
+
+test "a building that has been pulled down still lifts its street" {
+  var district = District(rules, [homes(0, units: 0), homes(100)])
+  district.set_plan(0, lofts(cost: 0))
+  district.skip(3)
+  building = Building { use: :homes, units: 4, base_rent: 2000 }
+  district.set_plan(0, Plan { ..lofts(cost: 0), building })
+  district.skip(1)
+  expect district.stage() is :under_construction(_) and district.parcels()[1].appeal == 10
+  district.skip(2)
+  expect district.parcels()[1].appeal == 20
+}

@@ -3,6 +3,7 @@ package waterfront
 import (
 	"math"
 	"math/rand/v2"
+	"slices"
 	"sync"
 	"testing"
 )
@@ -94,6 +95,32 @@ func TestTheLargestNumbersDoNotOverflow(t *testing.T) {
 	wantEqual(t, parcels[0].Stage, Planned) // the same tower again gains nothing
 	wantEqual(t, parcels[1].RentRoll, math.MaxUint32*math.MaxUint16)
 	wantEqual(t, parcels[2].Opens, 1+math.MaxUint16)
+}
+
+func TestARentTooLargeToHoldStopsTheDistrict(t *testing.T) {
+	d := newDistrict(t, homes(0, 1, math.MaxUint32))
+	for range 6_600_000 {
+		if err := d.AddWork(Work{Influence: Influence{Lift: math.MaxInt16, Reach: 1}}); err != nil {
+			t.Fatal(err)
+		}
+	}
+	_, err := d.Advance()
+	wantError(t, err, ErrStopped)
+}
+
+// The work is counted in tests/cost.tests. This runs the same case at full size, in the built library.
+func TestAPromenadeEmptiesALargeDistrict(t *testing.T) {
+	const parcels, units = 10_000, 19
+	d := newDistrict(t, slices.Repeat([]Parcel{homes(0, units, 1000)}, parcels)...)
+	for id := range parcels * units {
+		must(d.AddResident(Tenant{Household, 1200}, Tenancy{ParcelID(id / units), 1000, uint16(1 + id%4)}))
+	}
+	wantError(t, d.AddWork(promenade), nil)
+	for range 40 {
+		must(d.Advance())
+	}
+	wantEqual(t, must(d.Summary()), Summary{Quarter: 40, Left: parcels * units, VacantUnits: parcels * units})
+	wantEqual(t, len(must(d.Displacements())), parcels*units)
 }
 
 // Plays ten years in a district the size of a city, and checks the rules on what Go is given.
