@@ -14,9 +14,17 @@ pub type RentTree {
 
 spec fn are_lower_of_pairs(lower: [Int?], rents: [Int?]) -> Bool {
   lower.size == (rents.size + 1) / 2 and every pair, rent in lower {
-    rent == lower_of(rents[2 * pair], rents.get(2 * pair + 1) else none)
+    is_lower_of(rent, rents[2 * pair], rents.get(2 * pair + 1) else none)
   }
 }
+
+spec fn is_lower_of(lower: Int?, a: Int?, b: Int?) -> Bool {
+  some(first) = a else return lower == b
+  some(second) = b else return lower == a
+  lower is some(rent) and rent == min(first, second)
+}
+
+spec fn is_at_most(rent: Int?, limit: Int) -> Bool { rent is some(amount) and amount <= limit }
 
 pub fn RentTree.new(take rents: List<Int?>) -> RentTree {
   claim result.rents == old rents
@@ -28,8 +36,8 @@ pub fn RentTree.new(take rents: List<Int?>) -> RentTree {
 
 // Returns the position of the first rent that's at most the budget.
 pub fn RentTree.first_within(self, budget: Int) -> Size? {
-  claim if result is some(at) { at < @rents.size and is_within(@rents[at], budget) }
-  claim every at in 0..(result else @rents.size) { not is_within(@rents[at], budget) }
+  claim if result is some(at) { at < @rents.size and is_at_most(@rents[at], budget) }
+  claim every at in 0..(result else @rents.size) { not is_at_most(@rents[at], budget) }
 
   some(pairs) = @pairs else return @rents.find_where(rent => is_within(rent, budget))
   left = 2 * (try pairs.value.first_within(budget))
@@ -39,7 +47,7 @@ pub fn RentTree.first_within(self, budget: Int) -> Size? {
 pub fn RentTree.lowest(self) -> Int? {
   claim if result is not none { @rents.has(result) }
   claim every rent in @rents {
-    if rent is some(amount) { is_within(result, amount) }
+    if rent is some(amount) { is_at_most(result, amount) }
   }
 
   some(pairs) = @pairs else return try @rents.first()
