@@ -94,7 +94,7 @@ Owners don't forecast whether either building would fill. Who is in the building
 
 These formulas are invented, and haven't been fitted to a real city.
 
-A district of 10,000 parcels and 190,000 tenants plays ten years in about three seconds.
+A district of 10,000 parcels and 190,000 tenants plays ten years in under a second, even if a promenade prices them all out. The time grows about as fast as the district does, except that each work or new building that opens visits every parcel. Opening 10,000 of them among 10,000 parcels takes a fifth of a second, and 40,000 among 40,000 up to ten seconds.
 
 ## What's proved
 These hold of the Stet library, for any calls in any order. The claims are in waterfront.stet, and their terms are in promises/.
@@ -102,9 +102,10 @@ These hold of the Stet library, for any calls in any order. The claims are in wa
 **Leases**
 - A tenant keeps its unit and its rent until its lease ends, and no quarter finishes with a renewal overdue.
 - A lease that ends is renewed, for the same unit, whenever the tenant can pay the asking rent and the parcel isn't being cleared.
-- Every lease that the library signs or renews is at that quarter's asking rent, lasts `LeaseQuarters`, and is within the parcel's cap and the tenant's budget. Only the caller changes a cap. The rent and the length that the caller gives for a resident are taken as they are.
+- Every lease that the library signs or renews is at that quarter's asking rent, lasts `LeaseQuarters`, and is within the parcel's cap and the tenant's budget. Only the caller changes a cap. The rent and the length that the caller gives for a resident are taken as they are, even if that rent is over the cap or the budget.
 - A household is only ever in homes, and a workshop or a boatyard in workspace. A boatyard is never on a parcel without water access.
-- Every tenant is in exactly one unit that exists, is searching or has left. No unit has two tenants, no tenant is dropped, and one that has left never returns.
+- Every tenant is in exactly one unit that exists, is searching or has left. No unit has two tenants, no tenant is dropped or invented, and one that has left never returns.
+- A seeker or a resident gets the unit with the lowest number that's vacant in its building at the time.
 
 **Searches**
 - Every seeker has one turn a quarter, in the order of step 3, and gets the best parcel that has a vacancy at that turn and that it can use and afford.
@@ -128,10 +129,10 @@ These hold of the Stet library, for any calls in any order. The claims are in wa
 - A valid call is never refused. One that is refused names a true reason, and changes nothing.
 
 ## Where the proofs stop
-They're about calls that return. Arithmetic overflow and three internal assumptions are checked at run time. It would take millions of the strongest works on one spot to overflow a rent. If a check fails or memory runs out, the call returns `ErrStopped` and that district is closed.
+They're about calls that return. Arithmetic overflow, some indexes and ranges, and three internal assumptions are checked at run time. The only input that's known to fail a check is millions of the strongest works on one spot, which overflow a rent. If a check fails or memory runs out, the call returns `ErrStopped` and that district is closed.
 
 These are only tested:
-- That a tenant gets the vacant unit with the lowest number.
+- That the work of a year grows about as fast as the district, whatever its shape, if it has few works and plans.
 - The Go wrapper: its conversions, its refusal of unknown constants, its lock and `Close`.
 - The demo, and that a district the size of a city plays to the end.
 

@@ -75,7 +75,8 @@ func (d *District) AddSeeker(tenant Tenant) (TenantID, error) {
 	return TenantID(id), err
 }
 
-// AddResident adds a tenant who already has a lease. Its rent is taken as it is.
+// AddResident adds a tenant who already has a lease. Its rent is taken as it is, even if it's over
+// the budget or the cap.
 func (d *District) AddResident(tenant Tenant, tenancy Tenancy) (TenantID, error) {
 	if err := tenant.Kind.check(); err != nil {
 		return 0, err
