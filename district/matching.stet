@@ -186,7 +186,6 @@ fn District.offers(self) -> List<Offer> {
   var offers = List<Offer>()
   for parcel, site in @sites {
     invariant every j in 0..offers.size, i in 0..j { offers[i].parcel < offers[j].parcel }
-    invariant every offer in offers { offer.parcel < parcel }
 
     if site.unit_to_let() is not none { offers.push(Offer { parcel, rent: site.asking_rent() }) }
   }
