@@ -93,9 +93,10 @@ pub data ParcelReport {
   rent_roll: Int,
   // The percentage that nearby works add to the base rent.
   appeal: Int,
-  // The rent of a lease that's signed or renewed now.
+  // The rent of a lease that a seeker signs now, and the most that one is renewed for.
   asking_rent: Int,
   cap: u32?,
+  rise_limit: u16?,
 }
 
 // The state of the district at the end of a quarter.
@@ -172,7 +173,7 @@ export fn District.add_work(edit self, work: Work) {
 }
 
 // Sets the most that any lease on a parcel may be signed or renewed for, or with none, lifts its
-// protection. A lease that's running keeps its rent.
+// cap. A lease that's running keeps its rent.
 export fn District.set_cap(edit self, parcel: Int, cap: u32?) fails Refusal {
   claim if 0 <= parcel < @sites.size { succeeds } else { fails :unknown_parcel }
   claim if succeeds { @sites[parcel].cap == cap } else { identical(self, old self) }
@@ -180,6 +181,19 @@ export fn District.set_cap(edit self, parcel: Int, cap: u32?) fails Refusal {
 
   id = @known_parcel(parcel)
   @sites[id].cap = cap
+}
+
+// Sets the percentage by which one renewal may raise a rent on a parcel, or with none, lifts its
+// limit.
+export fn District.set_rise_limit(edit self, parcel: Int, limit: u16?) fails Refusal {
+  claim if 0 <= parcel < @sites.size { succeeds } else { fails :unknown_parcel }
+  claim if succeeds { @sites[parcel].rise_limit == limit } else { identical(self, old self) }
+  claim every other, site in old @sites {
+    other == parcel or @sites[other].rise_limit == site.rise_limit
+  }
+
+  id = @known_parcel(parcel)
+  @sites[id].rise_limit = limit
 }
 
 // Says what a parcel's owner would build, in place of any plan that hasn't been started.
@@ -293,6 +307,7 @@ export fn District.parcels(self) -> List<ParcelReport> {
     appeal: site.appeal,
     asking_rent: site.asking_rent(),
     cap: site.cap,
+    rise_limit: site.rise_limit,
   })
 }
 

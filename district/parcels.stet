@@ -49,6 +49,8 @@ pub data Site {
   first_vacant: Size = 0,
   appeal: Int = 0,
   cap: u32? = none,
+  // The percentage by which one renewal may raise a rent.
+  rise_limit: u16? = none,
   stage: Stage = :settled,
 }
 
@@ -78,8 +80,14 @@ pub fn Site.vacate(edit self, unit: Size) {
 
 pub fn Site.vacancies(self) -> Size { @occupants.count(occupant => occupant is none) }
 
-// Returns the rent of a lease that's signed or renewed now.
+// Returns the rent of a lease that a seeker signs now.
 pub fn Site.asking_rent(self) -> Int { @rent_in(@building) }
+
+// Returns what a lease at this rent would be renewed for now.
+pub fn Site.renewal_rent(self, old_rent: Int) -> Int {
+  limit = @rise_limit else return @asking_rent()
+  min(@asking_rent(), old_rent * (100 + Int(limit)) / 100)
+}
 
 // Returns what a unit would be let for, if this building stood here now.
 fn Site.rent_in(self, building: Building) -> Int {

@@ -65,7 +65,7 @@ fn District.renew_if_due(edit self, id: TenantId) {
 
   edit record = @records[id]
   edit site = @sites[lease.parcel]
-  if record.obstacle_to_renewal(site) is some(cause) {
+  if record.obstacle_to_renewal(lease, site) is some(cause) {
     record.history.push(Displacement {
       tenant: id,
       quarter: @quarter,
@@ -78,6 +78,6 @@ fn District.renew_if_due(edit self, id: TenantId) {
     site.vacate(lease.unit)
   } else {
     ends = @quarter + @rules.lease_quarters
-    record.status = :housed(Lease { ..lease, rent: site.asking_rent(), ends })
+    record.status = :housed(Lease { ..lease, rent: site.renewal_rent(lease.rent), ends })
   }
 }

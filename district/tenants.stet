@@ -40,7 +40,7 @@ pub type Outcome = still_searching | rehoused(Move) | left(Departure)
 
 // Why a lease wasn't renewed.
 pub type Cause =
-  // It holds the rent that was asked, which was over the tenant's budget.
+  // It holds the rent of the renewal, which was over the tenant's budget.
   | priced_out(Int)
   | rebuilding
 
@@ -66,9 +66,9 @@ pub data Record {
 }
 
 // Says why the tenant can't renew its lease on this site, or returns none if it can.
-pub fn Record.obstacle_to_renewal(self, site: Site) -> Cause? {
+pub fn Record.obstacle_to_renewal(self, lease: Lease, site: Site) -> Cause? {
   if site.is_rebuilding() { return :rebuilding }
-  rent = site.asking_rent()
+  rent = site.renewal_rent(lease.rent)
   if rent > @budget { :priced_out(rent) } else { none }
 }
 

@@ -13,6 +13,7 @@ type Model {
   rules: Rules,
   parcels: List<Parcel>,
   caps: List<u32?>,
+  limits: List<u16?>,
   stages: List<Stage>,
   now: Int = 0,
   works: List<Work> = [],
@@ -38,6 +39,12 @@ fn Model.rent(self, parcel: Int, building: Building) -> Int {
 }
 
 fn Model.asking(self, parcel: Int) -> Int { @rent(parcel, @parcels[parcel].building) }
+
+fn Model.renewal(self, lease: Lease) -> Int {
+  asking = @asking(lease.parcel)
+  limit = @limits[lease.parcel] else return asking
+  min(asking, lease.rent + lease.rent * limit / 100)
+}
 
 fn Model.leases(self, parcel: Int) -> List<Lease> {
   @statuses.filter_map(status => if status is :housed(lease) and lease.parcel == parcel {
@@ -85,7 +92,7 @@ fn Model.advance(edit self) {
 fn Model.renew(edit self, id: Int) {
   :housed(lease) = @statuses[id] else return
   if lease.ends != @now { return }
-  rent = @asking(lease.parcel)
+  rent = @renewal(lease)
   is_clearing = @stages[lease.parcel] is :clearing(_)
   if is_clearing or rent > @tenants[id].budget {
     cause: Cause = if is_clearing { :rebuilding } else { :priced_out(rent) }
@@ -161,6 +168,7 @@ fn Model.report(self, parcel: Int) -> ParcelReport {
     appeal: @appeal(parcel),
     asking_rent: @asking(parcel),
     cap: @caps[parcel],
+    rise_limit: @limits[parcel],
   }
 }
 
@@ -188,7 +196,7 @@ fn any_influence(edit rng: random.Rng) -> Influence {
 fn take_any_step(edit district: District, edit model: Model, edit rng: random.Rng) {
   parcel = rng.below(model.parcels.size)
   tenant = Tenant { kind: Kind.all[rng.below(3)], budget: any_money(edit rng) }
-  match rng.below(12) {
+  match rng.below(13) {
     0 | 1 => {
       expect district.add_seeker(tenant) == model.tenants.size
       model.tenants.push(tenant)
@@ -233,6 +241,11 @@ fn take_any_step(edit district: District, edit model: Model, edit rng: random.Rn
         expect district.set_plan(parcel, plan) fails :already_rebuilding
       }
     }
+    8 => {
+      limit: u16? = if rng.chance(0.75) { [u16(0), 3, 50, 100, 65535][rng.below(5)] } else { none }
+      district.set_rise_limit(parcel, limit)
+      model.limits[parcel] = limit
+    }
     else => {
       model.advance()
       expect district.advance() == Summary {
@@ -267,10 +280,11 @@ test "the library agrees with a plain model after every call" (seed: u64) {
     rules,
     parcels,
     caps: List.filled(parcels.size, none),
+    limits: List.filled(parcels.size, none),
     stages: List.filled(parcels.size, Stage.settled),
   }
 
-  for _ in 0..80 {
+  for _ in 0..100 {
     take_any_step(edit district, edit model, edit rng)
     expect district.tenants() == model.statuses
     expect district.displacements() == model.history
