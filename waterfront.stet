@@ -1,6 +1,6 @@
 // Advances a redeveloping harbor district a quarter at a time, and records who has to move and why.
 
-part district/matching, district/quarter, district/rebuilding
+part district/matching, district/opening, district/quarter, district/rebuilding
 part promises/appeal, promises/parcels, promises/refusals, promises/reports
 part promises/seekers, promises/state, promises/tenants
 part proofs/matching, proofs/rebuilding, proofs/reports
@@ -14,7 +14,8 @@ import ./district/tenants { Departure, Displacement, Kind, Lease, Record, Shorta
 pub data Rules {
   // How long a new or renewed lease lasts. It can't be 0.
   lease_quarters: u16,
-  // How many more quarters a seeker tries after the first. Then it leaves the district for good.
+  // How many more quarters a seeker tries after the first. Then it leaves the district for good,
+  // unless it holds a right of return.
   patience: u16,
   // Owners rebuild if a year of the extra rent is at least this percentage of the cost.
   required_return: u16,
@@ -97,6 +98,7 @@ pub data ParcelReport {
   asking_rent: Int,
   cap: u32?,
   rise_limit: u16?,
+  has_right_of_return: Bool,
 }
 
 // The state of the district at the end of a quarter.
@@ -196,6 +198,24 @@ export fn District.set_rise_limit(edit self, parcel: Int, limit: u16?) fails Ref
   @sites[id].rise_limit = limit
 }
 
+// Says whether those who are displaced for rebuilding on a parcel are given a right of return.
+// Turning it off takes away no right that has been given.
+export fn District.set_right_of_return(edit self, parcel: Int, is_on: Bool) fails Refusal {
+  claim if 0 <= parcel < @sites.size { succeeds } else { fails :unknown_parcel }
+  claim if succeeds {
+    @sites[parcel].has_right_of_return == is_on
+  } else {
+    identical(self, old self)
+  }
+
+  claim every other, site in old @sites {
+    other == parcel or @sites[other].has_right_of_return == site.has_right_of_return
+  }
+
+  id = @known_parcel(parcel)
+  @sites[id].has_right_of_return = is_on
+}
+
 // Says what a parcel's owner would build, in place of any plan that hasn't been started.
 export fn District.set_plan(edit self, parcel: Int, plan: Plan) fails Refusal {
   claim match refusal_of_plan(parcel, plan, old @sites) {
@@ -256,9 +276,9 @@ export fn District.advance(edit self) -> Summary {
     == (old @unopened_works).filter(work => work.opens > @quarter) + works_begun(old @sites, @sites)
 
   @quarter += 1
-  @finish_construction()
   @open_works()
   @renew_leases()
+  @open_buildings()
   spec renewed = self
   @match_seekers()
   spec matched = self
@@ -308,6 +328,7 @@ export fn District.parcels(self) -> List<ParcelReport> {
     asking_rent: site.asking_rent(),
     cap: site.cap,
     rise_limit: site.rise_limit,
+    has_right_of_return: site.has_right_of_return,
   })
 }
 

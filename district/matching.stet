@@ -201,14 +201,16 @@ fn District.move_in(edit self, id: TenantId, parcel: ParcelId) {
   unit = site.unit_to_let() else panic("an offer is withdrawn when its parcel is full")
   ends = @quarter + @rules.lease_quarters
   site.occupy(unit, id)
-  @records[id].move_in(Lease { parcel, unit, rent: site.asking_rent(), ends }, @quarter)
+  edit record = @records[id]
+  if record.held_right() is not none { record.end_right(:given_up) }
+  record.move_in(Lease { parcel, unit, rent: site.asking_rent(), ends }, @quarter)
 }
 
 // Ends the turn of a seeker who could take none of the offers.
 fn District.wait_or_leave(edit self, id: TenantId, usable: RentTree) {
   edit record = @records[id]
   quarters = record.quarters_searched()
-  if quarters < @rules.patience {
+  if quarters < @rules.patience or record.held_right() is not none {
     record.status = :searching(quarters + 1)
     return
   }

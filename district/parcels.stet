@@ -51,6 +51,8 @@ pub data Site {
   cap: u32? = none,
   // The percentage by which one renewal may raise a rent.
   rise_limit: u16? = none,
+  // Whether a tenant who is displaced for rebuilding now is given a right of return.
+  has_right_of_return: Bool = false,
   stage: Stage = :settled,
 }
 
@@ -100,8 +102,12 @@ pub fn Site.fully_let_rent(self, building: Building) -> i128 {
   i128(@rent_in(building)) * building.units
 }
 
+pub fn Site.is_ready(self, now: Size) -> Bool {
+  @stage is :under_construction(ready) and ready <= now
+}
+
 pub fn Site.finish_if_ready(edit self, now: Size) {
-  if @stage is :under_construction(ready) and ready <= now {
+  if @is_ready(now) {
     @occupants.grow_by(@building.units, none)
     @stage = :settled
   }

@@ -72,6 +72,7 @@ fn District.renew_if_due(edit self, id: TenantId) {
       lease,
       appeal: site.appeal,
       cause,
+      right: if record.is_owed_a_return(site) { :held } else { :never_given },
     })
 
     record.status = :searching(0)

@@ -4,19 +4,6 @@ part of waterfront
 
 const quarters_per_year = 4
 
-fn District.finish_construction(edit self) {
-  claim identical(@records, old @records) and @quarter == old @quarter
-  claim has_same_caps(old @sites, @sites)
-  claim every parcel, before in old @sites {
-    @sites[parcel].appeal == before.appeal
-      and @sites[parcel].building == before.building
-      and @sites[parcel].stage
-        == if is_due_to_open(before, @quarter) { :settled } else { before.stage }
-  }
-
-  for parcel in 0..@sites.size { @sites[parcel].finish_if_ready(@quarter) }
-}
-
 // All that the last step of a quarter may do to a parcel.
 spec fn is_rebuilt_by_the_rules(before: Site, after: Site, now: Int, rules: Rules) -> Bool {
   after.cap == before.cap

@@ -1,6 +1,6 @@
 // Tenants, their leases and what has become of them.
 
-import ./parcels { ParcelId, Site, TenantId }
+import ./parcels { Building, ParcelId, Site, TenantId }
 
 pub type Kind = household | workshop | boatyard
 
@@ -44,6 +44,17 @@ pub type Cause =
   | priced_out(Int)
   | rebuilding
 
+// What became of a displaced tenant's right to return to the parcel, once it's rebuilt.
+pub type Right =
+  | never_given
+  | held
+  | used
+  // The tenant took a unit elsewhere.
+  | given_up
+  | no_unit_left
+  // It holds the rent that was offered, which was over the tenant's budget.
+  | too_dear(Int)
+
 // One loss of a unit.
 pub data Displacement {
   tenant: TenantId,
@@ -54,6 +65,7 @@ pub data Displacement {
   appeal: Int,
   cause: Cause,
   outcome: Outcome = :still_searching,
+  right: Right,
 }
 
 // All that the district knows of one tenant.
@@ -71,6 +83,21 @@ pub fn Record.obstacle_to_renewal(self, lease: Lease, site: Site) -> Cause? {
   rent = site.renewal_rent(lease.rent)
   if rent > @budget { :priced_out(rent) } else { none }
 }
+
+// Says whether a tenant who loses its unit on this site now is given a right of return.
+pub fn Record.is_owed_a_return(self, site: Site) -> Bool {
+  site.has_right_of_return
+    and site.stage is :clearing(plan)
+    and @kind.can_use_building(plan.building, site.has_water_access)
+}
+
+// Returns the displacement that gave the tenant a right of return, if it still holds one.
+pub fn Record.held_right(self) -> Displacement? {
+  last = try @history.last()
+  if last.right is :held { last } else { none }
+}
+
+pub fn Record.end_right(edit self, right: Right) { @history[@history.size - 1].right = right }
 
 pub fn Record.quarters_searched(self) -> Size {
   :searching(quarters) = @status else panic("only a seeker is asked")
@@ -94,9 +121,13 @@ fn Record.end_search(edit self, outcome: Outcome) {
 
 // Says whether the building is one that this kind of tenant can use, whatever the rent.
 pub fn Kind.can_use(self, site: Site) -> Bool {
+  @can_use_building(site.building, site.has_water_access)
+}
+
+fn Kind.can_use_building(self, building: Building, has_water_access: Bool) -> Bool {
   match self {
-    :household => site.building.use is :homes
-    :workshop => site.building.use is :workspace
-    :boatyard => site.building.use is :workspace and site.has_water_access
+    :household => building.use is :homes
+    :workshop => building.use is :workspace
+    :boatyard => building.use is :workspace and has_water_access
   }
 }

@@ -5,7 +5,7 @@ import random
 import ../district/appeal { Influence, Point, Work }
 import ../district/parcels { Building, Parcel, Plan, Stage }
 import ../district/tenants {
-  Cause, Departure, Displacement, Kind, Lease, Move, Outcome, Shortage, Status, Tenant,
+  Cause, Departure, Displacement, Kind, Lease, Move, Outcome, Right, Shortage, Status, Tenant,
 }
 import ../waterfront { District, ParcelReport, Refusal, Rules, Summary, Tenancy }
 
@@ -14,6 +14,7 @@ type Model {
   parcels: List<Parcel>,
   caps: List<u32?>,
   limits: List<u16?>,
+  gives_rights: List<Bool>,
   stages: List<Stage>,
   now: Int = 0,
   works: List<Work> = [],
@@ -74,13 +75,23 @@ fn suits(parcel: Parcel, kind: Kind) -> Bool {
 
 fn Model.advance(edit self) {
   @now += 1
+  var opened = List<Int>()
   for parcel in 0..@parcels.size {
-    if @stages[parcel] == :under_construction(@now) { @stages[parcel] = :settled }
+    if @stages[parcel] == :under_construction(@now) {
+      @stages[parcel] = :settled
+      opened.push(parcel)
+    }
   }
 
   for id in 0..@tenants.size { @renew(id) }
+
+  // The history is already by quarter and then by tenant.
+  for at in 0..@history.size {
+    if @history[at].right == :held and opened.has(@history[at].lease.parcel) { @offer(at) }
+  }
+
   before = copy @statuses
-  for waited in reverse 0..=Int(@rules.patience) {
+  for waited in reverse 0..=@now {
     for id, status in before {
       if status == :searching(waited) { @search(id, waited) }
     }
@@ -96,17 +107,37 @@ fn Model.renew(edit self, id: Int) {
   is_clearing = @stages[lease.parcel] is :clearing(_)
   if is_clearing or rent > @tenants[id].budget {
     cause: Cause = if is_clearing { :rebuilding } else { :priced_out(rent) }
+    has_right = @gives_rights[lease.parcel]
+      and @stages[lease.parcel] is :clearing(plan)
+      and suits(Parcel { ..@parcels[lease.parcel], building: plan.building }, @tenants[id].kind)
+
     @history.push(Displacement {
       tenant: id,
       quarter: @now,
       lease,
       appeal: @appeal(lease.parcel),
       cause,
+      right: if has_right { :held } else { :never_given },
     })
 
     @statuses[id] = :searching(0)
   } else {
     @statuses[id] = :housed(Lease { ..lease, rent, ends: @now + @rules.lease_quarters })
+  }
+}
+
+fn Model.offer(edit self, at: Int) {
+  Displacement { tenant, lease, .. } = @history[at]
+  rent = @renewal(lease)
+  @history[at].right = match @free_unit(lease.parcel) {
+    none => :no_unit_left
+    some(_) if rent > @tenants[tenant].budget => :too_dear(rent)
+    some(unit) => {
+      signed = Lease { parcel: lease.parcel, unit, rent, ends: @now + @rules.lease_quarters }
+      @statuses[tenant] = :housed(signed)
+      @history[at].outcome = :rehoused(Move { quarter: @now, lease: signed })
+      Right.used
+    }
   }
 }
 
@@ -117,13 +148,15 @@ fn Model.search(edit self, id: Int, waited: Int) {
     .filter(parcel => suits(@parcels[parcel], tenant.kind) and @free_unit(parcel) is not none)
   affordable = usable.filter(parcel => @asking(parcel) <= tenant.budget)
 
+  is_holder = @history.any(entry => entry.tenant == id and entry.right == :held)
+
   var outcome = Outcome.still_searching
   if affordable.min_by(parcel => (-@appeal(parcel), @asking(parcel), parcel)) is some(parcel) {
     unit = @free_unit(parcel) else panic("it's usable")
     lease = Lease { parcel, unit, rent: @asking(parcel), ends: @now + @rules.lease_quarters }
     @statuses[id] = :housed(lease)
     outcome = :rehoused(Move { quarter: @now, lease })
-  } else if waited == @rules.patience {
+  } else if waited >= @rules.patience and not is_holder {
     lowest = usable.map(parcel => @asking(parcel)).min()
     reason: Shortage = if lowest is some(rent) {
       :nothing_affordable(rent)
@@ -139,6 +172,9 @@ fn Model.search(edit self, id: Int, waited: Int) {
 
   for edit entry in @history {
     if entry.tenant == id and entry.outcome == :still_searching { entry.outcome = outcome }
+    if entry.tenant == id and entry.right == :held and outcome is :rehoused(_) {
+      entry.right = :given_up
+    }
   }
 }
 
@@ -169,6 +205,7 @@ fn Model.report(self, parcel: Int) -> ParcelReport {
     asking_rent: @asking(parcel),
     cap: @caps[parcel],
     rise_limit: @limits[parcel],
+    has_right_of_return: @gives_rights[parcel],
   }
 }
 
@@ -196,7 +233,7 @@ fn any_influence(edit rng: random.Rng) -> Influence {
 fn take_any_step(edit district: District, edit model: Model, edit rng: random.Rng) {
   parcel = rng.below(model.parcels.size)
   tenant = Tenant { kind: Kind.all[rng.below(3)], budget: any_money(edit rng) }
-  match rng.below(13) {
+  match rng.below(14) {
     0 | 1 => {
       expect district.add_seeker(tenant) == model.tenants.size
       model.tenants.push(tenant)
@@ -246,6 +283,11 @@ fn take_any_step(edit district: District, edit model: Model, edit rng: random.Rn
       district.set_rise_limit(parcel, limit)
       model.limits[parcel] = limit
     }
+    9 => {
+      is_on = rng.chance(0.75)
+      district.set_right_of_return(parcel, is_on)
+      model.gives_rights[parcel] = is_on
+    }
     else => {
       model.advance()
       expect district.advance() == Summary {
@@ -281,6 +323,7 @@ test "the library agrees with a plain model after every call" (seed: u64) {
     parcels,
     caps: List.filled(parcels.size, none),
     limits: List.filled(parcels.size, none),
+    gives_rights: List.filled(parcels.size, false),
     stages: List.filled(parcels.size, Stage.settled),
   }
 
