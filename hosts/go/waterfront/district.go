@@ -107,7 +107,7 @@ func (d *District) SetCap(parcel ParcelID, rent uint32) error {
 	return d.setCap(parcel, C.waterfront_U32OrNone{is_some: true, value: C.uint32_t(rent)})
 }
 
-// LiftCap ends a parcel's protection, if it has any.
+// LiftCap ends a parcel's cap, if it has one.
 func (d *District) LiftCap(parcel ParcelID) error {
 	return d.setCap(parcel, C.waterfront_U32OrNone{})
 }
@@ -115,6 +115,40 @@ func (d *District) LiftCap(parcel ParcelID) error {
 func (d *District) setCap(parcel ParcelID, rent C.waterfront_U32OrNone) error {
 	return d.callOrRefuse(func(result *C.waterfront_NothingOrRefusal) tryStatus {
 		return C.waterfront_try_District_set_cap(d.heap, d.handle, C.int64_t(parcel), rent, result)
+	})
+}
+
+// SetRiseLimit sets the percentage by which one renewal may raise a rent on a parcel. A seeker who
+// moves in still pays the asking rent.
+func (d *District) SetRiseLimit(parcel ParcelID, percent uint16) error {
+	return d.setRiseLimit(parcel, C.waterfront_U16OrNone{is_some: true, value: C.uint16_t(percent)})
+}
+
+// LiftRiseLimit ends a parcel's rise limit, if it has one.
+func (d *District) LiftRiseLimit(parcel ParcelID) error {
+	return d.setRiseLimit(parcel, C.waterfront_U16OrNone{})
+}
+
+func (d *District) setRiseLimit(parcel ParcelID, percent C.waterfront_U16OrNone) error {
+	return d.callOrRefuse(func(result *C.waterfront_NothingOrRefusal) tryStatus {
+		return C.waterfront_try_District_set_rise_limit(d.heap, d.handle, C.int64_t(parcel), percent, result)
+	})
+}
+
+// SetRightOfReturn gives a right of return to each tenant who is displaced for rebuilding on a
+// parcel from now on, if its kind can use the planned building.
+func (d *District) SetRightOfReturn(parcel ParcelID) error {
+	return d.setRightOfReturn(parcel, true)
+}
+
+// LiftRightOfReturn stops a parcel giving rights of return. It takes away none that it has given.
+func (d *District) LiftRightOfReturn(parcel ParcelID) error {
+	return d.setRightOfReturn(parcel, false)
+}
+
+func (d *District) setRightOfReturn(parcel ParcelID, isOn C.bool) error {
+	return d.callOrRefuse(func(result *C.waterfront_NothingOrRefusal) tryStatus {
+		return C.waterfront_try_District_set_right_of_return(d.heap, d.handle, C.int64_t(parcel), isOn, result)
 	})
 }
 

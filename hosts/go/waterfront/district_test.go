@@ -192,3 +192,56 @@ func TestAParcelIsRebuiltOnceItPays(t *testing.T) {
 	nextQuarter()
 	wantEqual(t, nextQuarter(), ParcelReport{Stage: Settled, Use: Workspace, Units: 3, Appeal: 20, AskingRent: 2400})
 }
+
+func TestARiseLimitIsSetAndLifted(t *testing.T) {
+	d := newDistrict(t, homes(0, 1, 1000))
+	for _, percent := range []uint16{0, 65535, 5} {
+		wantError(t, d.SetRiseLimit(0, percent), nil)
+		wantEqual(t, must(d.Parcels())[0], ParcelReport{Units: 1, AskingRent: 1000, HasRiseLimit: true, RiseLimit: percent})
+	}
+	wantError(t, d.SetRiseLimit(1, 9), ErrUnknownParcel)
+	wantError(t, d.LiftRiseLimit(-1), ErrUnknownParcel)
+
+	must(d.AddResident(Tenant{Household, 1000}, Tenancy{0, 600, 1}))
+	must(d.Advance())
+	wantError(t, d.LiftRiseLimit(0), nil)
+	wantEqual(t, must(d.Parcels())[0], ParcelReport{Units: 1, Occupied: 1, RentRoll: 630, AskingRent: 1000})
+}
+
+func TestTheRightOfReturnIsSetAndLifted(t *testing.T) {
+	d := newDistrict(t, homes(0, 1, 1000))
+	wantError(t, d.SetRightOfReturn(0), nil)
+	wantError(t, d.SetRightOfReturn(1), ErrUnknownParcel)
+	wantError(t, d.LiftRightOfReturn(-1), ErrUnknownParcel)
+	wantEqual(t, must(d.Parcels())[0], ParcelReport{Units: 1, AskingRent: 1000, HasRightOfReturn: true})
+	wantError(t, d.LiftRightOfReturn(0), nil)
+	wantEqual(t, must(d.Parcels())[0], ParcelReport{Units: 1, AskingRent: 1000})
+}
+
+func TestTheHistorySaysWhatBecameOfEachRight(t *testing.T) {
+	d := newDistrict(t, homes(0, 5, 1000), homes(0, 1, 1000))
+	for _, budget := range []uint32{1300, 1049, 1300, 1300} {
+		must(d.AddResident(Tenant{Household, budget}, Tenancy{0, 1000, 2}))
+	}
+	must(d.AddResident(Tenant{Household, 1300}, Tenancy{0, 1000, 3}))
+	wantError(t, d.SetRiseLimit(0, 5), nil)
+	wantError(t, d.SetRightOfReturn(0), nil)
+	wantError(t, d.SetPlan(0, Plan{Building: Building{Homes, 1, 9000}, Quarters: 1}), nil)
+	type fate struct {
+		right Right
+		rent  int64
+	}
+	afterTwoQuarters := func() (fates []fate) {
+		must(d.Advance())
+		must(d.Advance())
+		for _, entry := range must(d.Displacements()) {
+			fates = append(fates, fate{entry.Right, entry.OfferedRent})
+		}
+		return fates
+	}
+
+	wantEqual(t, afterTwoQuarters(), []fate{{GivenUp, 0}, {StillHeld, 0}, {StillHeld, 0}, {StillHeld, 0}})
+	wantError(t, d.LiftRightOfReturn(0), nil)
+	wantEqual(t, afterTwoQuarters(), []fate{{GivenUp, 0}, {TooDear, 1050}, {Used, 0}, {NoUnitLeft, 0}, {NeverGiven, 0}})
+	wantEqual[Outcome](t, must(d.Displacements())[2].Outcome, Rehoused{Quarter: 4, Lease: Lease{0, 0, 1050, 8}})
+}

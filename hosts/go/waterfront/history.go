@@ -13,23 +13,44 @@ type Displacement struct {
 	Appeal  int64 // of its parcel at the time
 	Cause   Cause
 	Outcome Outcome
+
+	Right       Right
+	OfferedRent int64 // if the right is TooDear
 }
 
 func displacementFromC(d *C.waterfront_Displacement) Displacement {
-	return Displacement{
+	entry := Displacement{
 		Tenant:  TenantID(d.tenant),
 		Quarter: int(d.quarter),
 		Lease:   leaseFromC(&d.lease),
 		Appeal:  int64(d.appeal),
 		Cause:   causeFromC(&d.cause),
 		Outcome: outcomeFromC(&d.outcome),
+		Right:   Right(d.right.kind),
 	}
+	if entry.Right == TooDear {
+		entry.OfferedRent = int64(*(*C.int64_t)(unsafe.Pointer(&d.right.anon0)))
+	}
+	return entry
 }
+
+// A Right says what became of a displaced tenant's right to return to the parcel, once it's rebuilt.
+type Right uint8
+
+const (
+	NeverGiven Right = C.waterfront_Right_never_given // the zero value
+	StillHeld  Right = C.waterfront_Right_held
+	Used       Right = C.waterfront_Right_used
+	GivenUp    Right = C.waterfront_Right_given_up // for a unit elsewhere
+	NoUnitLeft Right = C.waterfront_Right_no_unit_left
+	TooDear    Right = C.waterfront_Right_too_dear // the offer was over the tenant's budget
+)
 
 // A Cause says why a lease wasn't renewed. It's one of PricedOut and Rebuilding.
 type Cause interface{ isCause() }
 
-// PricedOut means that the owner asked for more than the tenant's budget.
+// PricedOut means that the owner asked for more than the tenant's budget. Under a rise limit,
+// AskingRent is the limited rent, which may be less than the parcel's.
 type PricedOut struct{ AskingRent int64 }
 
 // Rebuilding means that the owner was clearing the building.
@@ -55,7 +76,7 @@ type Outcome interface{ isOutcome() }
 // StillSearching is the outcome until the search ends.
 type StillSearching struct{}
 
-// Rehoused means that the tenant found another unit in the district.
+// Rehoused means that the tenant found another unit in the district, or returned to its parcel.
 type Rehoused struct {
 	Quarter int
 	Lease   Lease // as it was signed

@@ -11,7 +11,7 @@ import (
 // Rules are the terms that apply to the whole district.
 type Rules struct {
 	LeaseQuarters  uint16 // how long a new or renewed lease lasts; at least 1
-	Patience       uint16 // how many more quarters a seeker tries after the first, before it leaves
+	Patience       uint16 // how many more quarters a seeker tries after the first, unless it holds a right of return
 	RequiredReturn uint16 // the percentage of its cost that rebuilding must add to a year's rent
 }
 
@@ -135,11 +135,15 @@ type ParcelReport struct {
 	Use         Use
 	Units       int
 	Occupied    int
-	RentRoll    int64 // the total of the rents that its tenants pay
-	Appeal      int64 // the percentage that nearby works add to the base rent
-	AskingRent  int64 // the rent of a lease that's signed or renewed now
-	IsProtected bool
+	RentRoll    int64  // the total of the rents that its tenants pay
+	Appeal      int64  // the percentage that nearby works add to the base rent
+	AskingRent  int64  // the rent of a lease that a seeker signs now, and the most that one is renewed for
+	IsProtected bool   // by a cap, whatever its other protections
 	Cap         uint32 // if it is protected
+
+	HasRiseLimit     bool
+	RiseLimit        uint16 // the percentage, if it has one
+	HasRightOfReturn bool
 }
 
 func parcelReportFromC(p *C.waterfront_ParcelReport) ParcelReport {
@@ -152,12 +156,18 @@ func parcelReportFromC(p *C.waterfront_ParcelReport) ParcelReport {
 		Appeal:      int64(p.appeal),
 		AskingRent:  int64(p.asking_rent),
 		IsProtected: bool(p.cap.is_some),
+
+		HasRiseLimit:     bool(p.rise_limit.is_some),
+		HasRightOfReturn: bool(p.has_right_of_return),
 	}
 	if report.Stage == UnderConstruction {
 		report.Opens = int(*(*C.int64_t)(unsafe.Pointer(&p.stage.anon0)))
 	}
 	if report.IsProtected {
 		report.Cap = uint32(p.cap.value)
+	}
+	if report.HasRiseLimit {
+		report.RiseLimit = uint16(p.rise_limit.value)
 	}
 	return report
 }
