@@ -1,4 +1,4 @@
-// Promenade plays six years of an invented harbor three ways, and shows who stays.
+// Promenade plays six years of an invented harbor four ways, and shows who stays.
 package main
 
 import (
@@ -24,15 +24,18 @@ var lofts = waterfront.Plan{
 }
 
 type scenario struct {
-	title        string
-	hasPromenade bool
-	capPercent   uint32 // of each parcel's first base rent, or 0 for no protection
+	title            string
+	hasPromenade     bool
+	capPercent       uint32 // of each parcel's first base rent, or 0 for no cap
+	riseLimit        uint16 // a percentage, or 0 for no limit
+	hasRightOfReturn bool
 }
 
 var scenarios = []scenario{
 	{title: "Nothing is built"},
 	{title: "A promenade opens on the west quay", hasPromenade: true},
 	{title: "The same, with rents capped at 120%", hasPromenade: true, capPercent: 120},
+	{title: "The promenade, with a 3% rise limit and a right of return", hasPromenade: true, riseLimit: 3, hasRightOfReturn: true},
 }
 
 func main() {
@@ -109,9 +112,16 @@ func setUp(district *waterfront.District, s scenario, parcels []waterfront.Parce
 			}))
 		}
 	}
-	if s.capPercent > 0 {
-		for id, parcel := range parcels {
-			errs = append(errs, district.SetCap(waterfront.ParcelID(id), parcel.Building.BaseRent*s.capPercent/100))
+	for i, parcel := range parcels {
+		id := waterfront.ParcelID(i)
+		if s.capPercent > 0 {
+			errs = append(errs, district.SetCap(id, parcel.Building.BaseRent*s.capPercent/100))
+		}
+		if s.riseLimit > 0 {
+			errs = append(errs, district.SetRiseLimit(id, s.riseLimit))
+		}
+		if s.hasRightOfReturn {
+			errs = append(errs, district.SetRightOfReturn(id))
 		}
 	}
 	return errors.Join(errs...)

@@ -1,13 +1,14 @@
 package main
 
 import (
+	"slices"
 	"strings"
 	"testing"
 
 	"harbor/waterfront"
 )
 
-func TestThePromenadeDrivesPeopleAwayAndCapsKeepMostOfThem(t *testing.T) {
+func TestThePromenadeDrivesPeopleAwayAndProtectionsKeepMostOfThem(t *testing.T) {
 	parcels := drawParcels()
 	residents := inventResidents(parcels)
 	var gone []int
@@ -24,15 +25,18 @@ func TestThePromenadeDrivesPeopleAwayAndCapsKeepMostOfThem(t *testing.T) {
 		}
 		gone = append(gone, count)
 	}
-	if gone[0] != 0 || gone[1] != 25 || gone[2] != 6 {
-		t.Fatalf("%v residents left, want [0 25 6]", gone)
+	if !slices.Equal(gone, []int{0, 25, 6, 8}) {
+		t.Fatalf("%v residents left, want [0 25 6 8]", gone)
 	}
 }
 
 func TestLoftsComeOnlyWithThePromenade(t *testing.T) {
+	type count struct{ started, opened int }
+	// The rise limit keeps a boatyard at 7 The Quay until quarter 19, so those lofts aren't finished.
+	want := []count{{0, 0}, {4, 4}, {4, 4}, {4, 3}}
 	parcels := drawParcels()
 	residents := inventResidents(parcels)
-	for _, s := range scenarios {
+	for i, s := range scenarios {
 		result, err := play(s, parcels, residents)
 		if err != nil {
 			t.Fatal(err)
@@ -47,12 +51,8 @@ func TestLoftsComeOnlyWithThePromenade(t *testing.T) {
 				opened++
 			}
 		}
-		want := 0
-		if s.hasPromenade {
-			want = 4
-		}
-		if started != want || opened != want {
-			t.Errorf("%s: %d lofts started and %d opened, want %d", s.title, started, opened, want)
+		if got := (count{started, opened}); got != want[i] {
+			t.Errorf("%s: got %+v, want %+v", s.title, got, want[i])
 		}
 	}
 }
@@ -66,6 +66,7 @@ func TestItPrintsMapsAndStories(t *testing.T) {
 		"The Quay     3/6* 0/2  6/6* 0/2  2/6* 0/2  0/6* 2/2  2/2  2/2  2/2  2/2   2337",
 		"Gone: 12 of 220 households, 1 of 15 workshops, 12 of 22 boatyards. Displacements: 77.",
 		"  Q4: The Wren boatyard lost 4 The Quay when the rent went from 1800 to 2070, and moved to 12 The Quay.",
+		"Gone: 0 of 220 households, 0 of 15 workshops, 8 of 22 boatyards. Displacements: 16.",
 	} {
 		if !strings.Contains(out.String(), line+"\n") {
 			t.Errorf("the output lacks %q:\n%s", line, out.String())
