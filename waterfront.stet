@@ -292,11 +292,13 @@ export fn District.summary(self) -> Summary {
   claim describes_district(result, @quarter, @records, @sites)
 
   proof first_parcels_add_up(@records, @sites, @sites.size)
+  housed = @records.count(record => record.status is :housed(_))
+  searching = @records.count(record => record.status is :searching(_))
   Summary {
     quarter: @quarter,
-    housed: @records.count(record => record.status is :housed(_)),
-    searching: @records.count(record => record.status is :searching(_)),
-    left: @records.count(record => record.status is :left(_)),
+    housed,
+    searching,
+    left: @records.size - housed - searching,
     vacant_units: @sites.sum(site => site.vacancies()),
   }
 }

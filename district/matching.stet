@@ -202,7 +202,7 @@ fn District.move_in(edit self, id: TenantId, parcel: ParcelId) {
   ends = @quarter + @rules.lease_quarters
   site.occupy(unit, id)
   edit record = @records[id]
-  if record.held_right() is not none { record.end_right(:given_up) }
+  if record.returns_to is not none { record.end_right(:given_up) }
   record.move_in(Lease { parcel, unit, rent: site.asking_rent(), ends }, @quarter)
 }
 
@@ -210,7 +210,7 @@ fn District.move_in(edit self, id: TenantId, parcel: ParcelId) {
 fn District.wait_or_leave(edit self, id: TenantId, usable: RentTree) {
   edit record = @records[id]
   quarters = record.quarters_searched()
-  if quarters < @rules.patience or record.held_right() is not none {
+  if quarters < @rules.patience or record.returns_to is not none {
     record.status = :searching(quarters + 1)
     return
   }

@@ -12,18 +12,13 @@ fn District.open_buildings(edit self) {
         == if is_due_to_open(before, @quarter) { :settled } else { before.stage }
   }
 
+  if not @sites.any(site => site.is_ready(@quarter)) { return }
+
   holders = @holders_due()
   for parcel in 0..@sites.size { @sites[parcel].finish_if_ready(@quarter) }
   for id in holders {
-    loss = @records[id].held_right() else panic("a holder has one offer")
-    offer_return(
-      id,
-      edit @records[id],
-      loss.lease,
-      edit @sites[loss.lease.parcel],
-      @quarter,
-      @rules,
-    )
+    parcel = @records[id].last_displacement().lease.parcel
+    offer_return(id, edit @records[id], edit @sites[parcel], @quarter, @rules)
   }
 }
 
@@ -31,25 +26,15 @@ fn District.open_buildings(edit self) {
 fn District.holders_due(self) -> List<TenantId> {
   var holders = List<TenantId>()
   for id, record in @records {
-    if record.status is :searching(_)
-        and record.held_right() is some(loss)
-        and @sites[loss.lease.parcel].is_ready(@quarter) {
-      holders.push(id)
-    }
+    if record.returns_to is some(parcel) and @sites[parcel].is_ready(@quarter) { holders.push(id) }
   }
 
-  holders.sorted_by(id => @records[id].history[@records[id].history.size - 1].quarter)
+  holders.sorted_by(id => @records[id].last_displacement().quarter)
 }
 
 // Makes a holder its one offer, which ends its right whatever comes of it.
-fn offer_return(
-  id: TenantId,
-  edit holder: Record,
-  lost: Lease,
-  edit site: Site,
-  now: Size,
-  rules: Rules,
-) {
+fn offer_return(id: TenantId, edit holder: Record, edit site: Site, now: Size, rules: Rules) {
+  lost = holder.last_displacement().lease
   unit = site.unit_to_let() else return holder.end_right(:no_unit_left)
   rent = site.renewal_rent(lost.rent)
   if rent > holder.budget { return holder.end_right(:too_dear(rent)) }

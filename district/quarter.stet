@@ -66,7 +66,7 @@ fn District.renew_if_due(edit self, id: TenantId) {
   edit record = @records[id]
   edit site = @sites[lease.parcel]
   if record.obstacle_to_renewal(lease, site) is some(cause) {
-    record.history.push(Displacement {
+    record.displace(Displacement {
       tenant: id,
       quarter: @quarter,
       lease,
@@ -75,7 +75,6 @@ fn District.renew_if_due(edit self, id: TenantId) {
       right: if record.is_owed_a_return(site) { :held } else { :never_given },
     })
 
-    record.status = :searching(0)
     site.vacate(lease.unit)
   } else {
     ends = @quarter + @rules.lease_quarters

@@ -75,6 +75,9 @@ pub data Record {
   status: Status = :searching(0),
   // Oldest first.
   history: List<Displacement> = [],
+  // The parcel that it holds a right of return to. Its last entry says so too, but a whole city may
+  // wait for years, and reading their histories in each quarter would slow it severalfold.
+  returns_to: ParcelId? = none,
 }
 
 // Says why the tenant can't renew its lease on this site, or returns none if it can.
@@ -91,13 +94,18 @@ pub fn Record.is_owed_a_return(self, site: Site) -> Bool {
     and @kind.can_use_building(plan.building, site.has_water_access)
 }
 
-// Returns the displacement that gave the tenant a right of return, if it still holds one.
-pub fn Record.held_right(self) -> Displacement? {
-  last = try @history.last()
-  if last.right is :held { last } else { none }
+pub fn Record.displace(edit self, entry: Displacement) {
+  @history.push(entry)
+  @status = :searching(0)
+  if entry.right is :held { @returns_to = entry.lease.parcel }
 }
 
-pub fn Record.end_right(edit self, right: Right) { @history[@history.size - 1].right = right }
+pub fn Record.last_displacement(self) -> Displacement { @history[@history.size - 1] }
+
+pub fn Record.end_right(edit self, right: Right) {
+  @history[@history.size - 1].right = right
+  @returns_to = none
+}
 
 pub fn Record.quarters_searched(self) -> Size {
   :searching(quarters) = @status else panic("only a seeker is asked")

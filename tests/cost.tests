@@ -48,6 +48,32 @@ fn filled_tower() -> Summary {
   play_a_year(district)
 }
 
+// Every building is cleared in quarter 2, and opens again in quarter 4.
+fn rebuilt_city(parcels: Int, is_protected: Bool) -> Summary {
+  units = u16(20_000 / parcels)
+  var district = homes(parcels, units)
+  for id in 0..20_000 {
+    tenancy = Tenancy { parcel: id % parcels, rent: 1000, quarters_left: 2 }
+    _ = district.add_resident(Tenant { kind: :household, budget: 1200 }, tenancy)
+  }
+
+  building = Building { use: :homes, units, base_rent: 1500 }
+  influence = Influence { lift: 0, reach: 0 }
+  for parcel in 0..parcels {
+    district.set_plan(parcel, Plan { building, cost: 0, quarters: 2, influence })
+    if is_protected { district.set_rise_limit(parcel, 5) }
+    district.set_right_of_return(parcel, is_protected)
+  }
+
+  play_a_year(district)
+}
+
+test "a whole city returns within the same limit on work as it leaves" {
+  parcels = each(1, 1000)
+  expect in_linear_time(20_000, () => rebuilt_city(parcels, is_protected: false)).left == 20_000
+  expect in_linear_time(20_000, () => rebuilt_city(parcels, is_protected: true)).housed == 20_000
+}
+
 test "a promenade that prices out a whole city doesn't stall it" {
   expect in_linear_time(20_000, emptied_city)
     == Summary { quarter: 4, housed: 0, searching: 0, left: 20_000, vacant_units: 20_000 }
@@ -98,6 +124,12 @@ fn any_district(seed: u64) -> Summary {
     } else {
       _ = district.add_seeker(Tenant { kind: Kind.all[rng.below(3)], budget })
     }
+  }
+
+  share_protected = any_share(edit rng)
+  for parcel in 0..parcels.size {
+    if rng.chance(share_protected) { district.set_rise_limit(parcel, u16(rng.below(10))) }
+    district.set_right_of_return(parcel, rng.chance(share_protected))
   }
 
   for _ in 0..rng.below(4) {

@@ -123,6 +123,28 @@ func TestAPromenadeEmptiesALargeDistrict(t *testing.T) {
 	wantEqual(t, len(must(d.Displacements())), parcels*units)
 }
 
+// The work is counted in tests/cost.tests too.
+func TestALargeDistrictIsRebuiltAndEveryoneReturns(t *testing.T) {
+	for _, size := range []struct{ parcels, units int }{{10_000, 19}, {3, math.MaxUint16}} {
+		d := newDistrict(t, slices.Repeat([]Parcel{homes(0, uint16(size.units), 1000)}, size.parcels)...)
+		tenants := size.parcels * size.units
+		for id := range tenants {
+			must(d.AddResident(Tenant{Household, 1200}, Tenancy{ParcelID(id / size.units), 1000, uint16(2 + id%4)}))
+		}
+		for parcel := range ParcelID(size.parcels) {
+			wantError(t, d.SetPlan(parcel, Plan{Building: Building{Homes, uint16(size.units), 1500}, Quarters: 6}), nil)
+			wantError(t, d.SetRiseLimit(parcel, 5), nil)
+			wantError(t, d.SetRightOfReturn(parcel), nil)
+		}
+		for range 10 {
+			must(d.Advance())
+		}
+		wantEqual(t, must(d.Summary()), Summary{Quarter: 10, Searching: tenants})
+		wantEqual(t, must(d.Advance()), Summary{Quarter: 11, Housed: tenants})
+		wantEqual(t, must(d.Parcels())[0].RentRoll, 1050*int64(size.units))
+	}
+}
+
 // Plays ten years in a district the size of a city, and checks the rules on what Go is given.
 func TestALargeDistrictKeepsTheRules(t *testing.T) {
 	const side, units = 100, 20
