@@ -303,7 +303,51 @@ fn take_any_step(edit district: District, edit model: Model, edit rng: random.Rn
   }
 }
 
-test "the library agrees with a plain model after every call" (seed: u64) {
+// Fills a parcel with tenants, and gives it the right of return and a plan that's likely to pay.
+fn prepare_rebuilding(
+  edit district: District,
+  edit model: Model,
+  parcel: Int,
+  edit rng: random.Rng,
+) {
+  kinds = Kind.all.filter(kind => suits(model.parcels[parcel], kind))
+  for unit in 0..model.units(parcel) {
+    tenant = Tenant { kind: kinds[rng.below(kinds.size)], budget: any_money(edit rng) }
+    tenancy = Tenancy { parcel, rent: any_money(edit rng), quarters_left: u16(rng.between(2, 4)) }
+    _ = district.add_resident(tenant, tenancy)
+    model.tenants.push(tenant)
+    model.statuses.push(:housed(Lease {
+      parcel,
+      unit,
+      rent: tenancy.rent,
+      ends: tenancy.quarters_left,
+    }))
+  }
+
+  building = Building {
+    ..model.parcels[parcel].building,
+    units: u16(rng.between(1, 3)),
+    base_rent: 500,
+  }
+
+  plan = Plan {
+    building,
+    cost: 0,
+    quarters: u16(rng.between(1, 3)),
+    influence: any_influence(edit rng),
+  }
+
+  district.set_plan(parcel, plan)
+  district.set_rise_limit(parcel, 3)
+  district.set_right_of_return(parcel, true)
+  model.stages[parcel] = :planned(plan)
+  model.limits[parcel] = 3
+  model.gives_rights[parcel] = true
+}
+
+// Checks a generated district after every call, and returns its history. Calls alone seldom lead
+// to a contested return, so a share of the parcels can start out ready for one.
+fn compare_with_model(seed: u64, share_prepared: F64) -> List<Displacement> {
   var rng = random.new(seed)
   rules = Rules {
     lease_quarters: u16(rng.between(1, 4)),
@@ -327,10 +371,38 @@ test "the library agrees with a plain model after every call" (seed: u64) {
     stages: List.filled(parcels.size, Stage.settled),
   }
 
+  for parcel in 0..parcels.size {
+    if rng.chance(share_prepared) {
+      prepare_rebuilding(edit district, edit model, parcel, edit rng)
+    }
+  }
+
   for _ in 0..100 {
     take_any_step(edit district, edit model, edit rng)
     expect district.tenants() == model.statuses
     expect district.displacements() == model.history
     expect district.parcels() == List.filled_by(parcels.size, parcel => model.report(parcel))
   }
+
+  model.history
+}
+
+test "the library agrees with a plain model after every call" (seed: u64) {
+  _ = compare_with_model(seed, share_prepared: 0.0)
+}
+
+test "it agrees when most parcels are being rebuilt with the right of return" (seed: u64) {
+  _ = compare_with_model(seed, share_prepared: 0.8)
+}
+
+test "those districts show everything that can become of a right" {
+  var rights = List<Right>()
+  for seed in 0..50 {
+    rights.append(compare_with_model(u64(seed), 0.8).map(entry => entry.right))
+  }
+
+  expect rights.has(
+    each(Right.never_given, Right.held, Right.used, Right.given_up, Right.no_unit_left)
+  )
+  expect rights.any(right => right is :too_dear(_))
 }
