@@ -2,13 +2,15 @@
 
 part district/matching, district/opening, district/quarter, district/rebuilding
 part promises/appeal, promises/parcels, promises/refusals, promises/reports
-part promises/seekers, promises/state, promises/tenants
-part proofs/matching, proofs/rebuilding, proofs/reports
+part promises/rights, promises/seekers, promises/state, promises/tenants
+part proofs/matching, proofs/opening, proofs/rebuilding, proofs/reports
 
 import ./district/appeal { Point, Work, lift_from }
 import ./district/parcels { Building, Parcel, ParcelId, Plan, Site, Stage, TenantId, Use }
 import ./district/rent_tree { RentTree }
-import ./district/tenants { Departure, Displacement, Kind, Lease, Record, Shortage, Status, Tenant }
+import ./district/tenants {
+  Departure, Displacement, Kind, Lease, Record, Right, Shortage, Status, Tenant,
+}
 
 // The terms that apply to the whole district.
 pub data Rules {
@@ -36,6 +38,9 @@ pub type District {
   claim tenants_are_in_suitable_buildings(@records, @sites)
   claim every record in @records { history_is_up_to_date(record) }
   claim every id, record in @records { history_is_in_order(id, record, @quarter) }
+  claim every record in @records { searches_while_it_holds_a_right(record) }
+  claim every record in @records { knows_its_right(record) }
+  claim every record in @records { awaits_its_building(record, @sites) }
   claim every site in @sites { has_its_units(site) }
   claim every site in @sites { knows_its_first_vacancy(site) }
   claim every pub method { has_same_map(old @sites, @sites) }
@@ -52,6 +57,14 @@ pub type District {
     every parcel, before in old @sites { @sites[parcel].stage == before.stage }
   }
   claim every pub method except [set_cap] { has_same_caps(old @sites, @sites) }
+  claim every pub method except [set_rise_limit] {
+    every parcel, before in old @sites { @sites[parcel].rise_limit == before.rise_limit }
+  }
+  claim every pub method except [set_right_of_return] {
+    every parcel, before in old @sites {
+      @sites[parcel].has_right_of_return == before.has_right_of_return
+    }
+  }
   claim every pub method {
     every parcel, before in old @sites {
       clears_only_if_it_pays(before, @sites[parcel], @rules)
@@ -255,6 +268,13 @@ export fn District.advance(edit self) -> Summary {
     )
   }
 
+  // Each holder of a right of return has one offer, in the quarter that its building opens.
+  claim every id, before in old @records {
+    if is_due_an_offer(before, @quarter, old @sites) {
+      answers_its_offer(before, @records[id], @quarter, old @sites, @sites)
+    }
+  }
+
   // Each seeker has one turn, and gets the best vacancy that there is then.
   claim every id, before in old @records { ends_its_turn(before, @records[id], @quarter, @rules) }
   claim serves_every_seeker(old @records, @records, @quarter, old @sites, @sites)
@@ -278,13 +298,34 @@ export fn District.advance(edit self) -> Summary {
   @quarter += 1
   @open_works()
   @renew_leases()
-  @open_buildings()
   spec renewed = self
+  @open_buildings()
+  spec opened = self
   @match_seekers()
   spec matched = self
   @start_rebuilding()
+  prove every id, before in old @records {
+    if is_due_an_offer(before, @quarter, old @sites) {
+      identical(renewed.records[id], before)
+    } else {
+      identical(opened.records[id], renewed.records[id])
+    }
+  }
+
+  prove every id, before in old @records {
+    is_treated_fairly(id, before, opened.records[id], @quarter, old @sites)
+  }
+
+  prove every id, before in old @records {
+    is_treated_fairly(id, before, @records[id], @quarter, old @sites)
+  }
+
+  prove every id, before in old @records {
+    if has_returned(before, @records[id]) { @records[id].status is :housed(_) }
+  }
+
   proof same_works_are_begun(old @sites, @sites, matched.sites, @sites)
-  proof serving_shows_at_the_end(old self, renewed, matched, self)
+  proof serving_shows_at_the_end(old self, opened, matched, self)
   @summary()
 }
 

@@ -61,6 +61,12 @@ spec fn had_its_turn(
     and is_not_overdue(after, now)
     and signs_on_the_usual_terms(before, after, now + rules.lease_quarters, sites, sites)
     and ends_its_turn(before, after, now, rules)
+    and last_right(after)
+      == if last_right(before) is :held and after.status is :housed(_) {
+        :given_up
+      } else {
+        last_right(before)
+      }
 }
 
 // Gives each seeker one turn.

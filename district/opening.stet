@@ -2,9 +2,25 @@
 
 part of waterfront
 
+// All that an offer may do to a holder.
+spec fn had_its_offer(
+  id: Int,
+  before: Record,
+  after: Record,
+  now: Int,
+  rules: Rules,
+  sites: [Site],
+) -> Bool {
+  is_treated_fairly(id, before, after, now, sites)
+    and is_not_overdue(after, now)
+    and signs_on_the_usual_terms(before, after, now + rules.lease_quarters, sites, sites)
+    and answers_its_offer(before, after, now, sites, sites)
+    and (has_returned(before, after) or after.status == before.status)
+}
+
 fn District.open_buildings(edit self) {
   claim @records.size == old @records.size and @quarter == old @quarter
-  claim has_same_caps(old @sites, @sites)
+  claim has_same_protections(old @sites, @sites)
   claim every parcel, before in old @sites {
     @sites[parcel].appeal == before.appeal
       and @sites[parcel].building == before.building
@@ -12,20 +28,75 @@ fn District.open_buildings(edit self) {
         == if is_due_to_open(before, @quarter) { :settled } else { before.stage }
   }
 
+  claim every id, before in old @records {
+    if is_due_an_offer(before, @quarter, old @sites) {
+      had_its_offer(id, before, @records[id], @quarter, @rules, old @sites)
+    } else {
+      identical(@records[id], before)
+    }
+  }
+
   if not @sites.any(site => site.is_ready(@quarter)) { return }
 
   holders = @holders_due()
   for parcel in 0..@sites.size { @sites[parcel].finish_if_ready(@quarter) }
-  for id in holders {
+  spec opened = @sites
+  for turn, id in holders {
+    invariant has_same_terms(opened, @sites) and has_same_map(opened, @sites)
+    invariant @records.size == old @records.size
+    invariant every other, before in old @records {
+      if holders[..turn].has(other) {
+        had_its_offer(other, before, @records[other], @quarter, @rules, old @sites)
+      } else {
+        identical(@records[other], before)
+      }
+    }
+
+    invariant leases_are_honored(@records, @sites)
+    invariant occupants_have_leases(@records, @sites)
+    invariant tenants_are_in_suitable_buildings(@records, @sites)
+    invariant every record in @records { history_is_up_to_date(record) }
+    invariant every other, record in @records { history_is_in_order(other, record, @quarter) }
+    invariant every record in @records {
+      searches_while_it_holds_a_right(record) and knows_its_right(record)
+    }
+
+    invariant every site in @sites { has_its_units(site) and knows_its_first_vacancy(site) }
+
     parcel = @records[id].last_displacement().lease.parcel
+    prove not holders[..turn].has(id)
+    prove identical(@records[id], (old @records)[id])
+    prove is_due_an_offer(@records[id], @quarter, old @sites)
+    spec records = @records
+    spec sites = @sites
     offer_return(id, edit @records[id], edit @sites[parcel], @quarter, @rules)
+    prove had_its_offer(id, records[id], @records[id], @quarter, @rules, old @sites)
+    prove knows_its_right(@records[id])
+    proof an_offer_keeps_the_leases(id, parcel, records, sites, @records, @sites)
+  }
+
+  prove holders[..holders.size] == holders
+  prove every id, before in old @records {
+    holders.has(id) == is_due_an_offer(before, @quarter, old @sites)
   }
 }
 
 // Returns the holders whose buildings open now, earliest displaced first. Ties go by id.
 fn District.holders_due(self) -> List<TenantId> {
+  claim every id in result {
+    id < @records.size and is_due_an_offer(@records[id], @quarter, @sites)
+  }
+
+  claim every id, record in @records {
+    if is_due_an_offer(record, @quarter, @sites) { result.has(id) }
+  }
+
+  claim every i in 0..result.size, j in 0..i { result[i] != result[j] }
+
   var holders = List<TenantId>()
   for id, record in @records {
+    invariant every j in 0..holders.size, i in 0..j { holders[i] < holders[j] }
+
     if record.returns_to is some(parcel) and @sites[parcel].is_ready(@quarter) { holders.push(id) }
   }
 
@@ -34,6 +105,19 @@ fn District.holders_due(self) -> List<TenantId> {
 
 // Makes a holder its one offer, which ends its right whatever comes of it.
 fn offer_return(id: TenantId, edit holder: Record, edit site: Site, now: Size, rules: Rules) {
+  proved require knows_its_first_vacancy(site) and holder.status is :searching(_)
+  proved require history_is_up_to_date(holder)
+  claim knows_its_first_vacancy(site) and history_is_up_to_date(holder)
+  claim holder.returns_to is none and last_right(holder) is not :held
+  claim site.occupants.size == old site.occupants.size
+  claim if holder.status is :housed(lease) {
+    lease.unit < site.occupants.size
+      and (old site.occupants)[lease.unit] is none
+      and site.occupants == (old site.occupants).with_item_at(lease.unit, id)
+  } else {
+    site.occupants == old site.occupants
+  }
+
   lost = holder.last_displacement().lease
   unit = site.unit_to_let() else return holder.end_right(:no_unit_left)
   rent = site.renewal_rent(lost.rent)

@@ -4,7 +4,7 @@ part of waterfront
 
 fn District.open_works(edit self) {
   claim identical(@records, old @records) and @quarter == old @quarter
-  claim has_same_caps(old @sites, @sites)
+  claim has_same_protections(old @sites, @sites)
   claim every parcel, before in old @sites {
     @sites[parcel].stage == before.stage and @sites[parcel].building == before.building
   }

@@ -6,7 +6,7 @@ const quarters_per_year = 4
 
 // All that the last step of a quarter may do to a parcel.
 spec fn is_rebuilt_by_the_rules(before: Site, after: Site, now: Int, rules: Rules) -> Bool {
-  after.cap == before.cap
+  is_protected_alike(before, after)
     and after.appeal == before.appeal
     and has_same_occupants(before, after)
     and clears_only_if_it_pays(before, after, rules)

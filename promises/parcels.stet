@@ -12,10 +12,21 @@ spec fn has_same_caps(before: [Site], after: [Site]) -> Bool {
   after.size == before.size and every parcel, site in before { after[parcel].cap == site.cap }
 }
 
+spec fn is_protected_alike(before: Site, after: Site) -> Bool {
+  after.cap == before.cap
+    and after.rise_limit == before.rise_limit
+    and after.has_right_of_return == before.has_right_of_return
+}
+
+spec fn has_same_protections(before: [Site], after: [Site]) -> Bool {
+  after.size == before.size
+    and every parcel, site in before { is_protected_alike(site, after[parcel]) }
+}
+
 // Nothing differs that decides whether a lease is renewed, or for how much.
 spec fn has_same_terms(before: [Site], after: [Site]) -> Bool {
   after.size == before.size and every parcel, site in before {
-    after[parcel].cap == site.cap
+    is_protected_alike(site, after[parcel])
       and after[parcel].stage == site.stage
       and after[parcel].building == site.building
       and after[parcel].appeal == site.appeal
@@ -43,6 +54,21 @@ spec fn earnings(building: Building, site: Site) -> Int {
 spec fn rent_asked(parcel: Int, start: [Site], end: [Site]) -> Int {
   if not (0 <= parcel < start.size and parcel < end.size) { return 0 }
   unit_rent(start[parcel].building, end[parcel])
+}
+
+// What one renewal of a lease costs in the quarter between `start` and `end`.
+spec fn rent_renewed(lease: Lease, start: [Site], end: [Site]) -> Int {
+  asked = rent_asked(lease.parcel, start, end)
+  if lease.parcel < start.size and start[lease.parcel].rise_limit is some(limit) {
+    min(asked, raised_by(lease.rent, limit))
+  } else {
+    asked
+  }
+}
+
+spec fn raised_by(rent: Int, percent: Int) -> Int {
+  opaque
+  rent * (100 + percent) / 100
 }
 
 spec fn pays(plan: Plan, standing: Building, site: Site, rules: Rules) -> Bool {
@@ -108,6 +134,8 @@ spec fn is_as_given(site: Site, parcel: Parcel) -> Bool {
     and site.building == parcel.building
     and site.appeal == 0
     and site.cap is none
+    and site.rise_limit is none
+    and not site.has_right_of_return
     and site.stage is :settled
 }
 

@@ -11,6 +11,8 @@ spec fn describes_parcel(report: ParcelReport, parcel: Int, site: Site, records:
     and report.appeal == site.appeal
     and report.asking_rent == unit_rent(site.building, site)
     and report.cap == site.cap
+    and report.rise_limit == site.rise_limit
+    and report.has_right_of_return == site.has_right_of_return
 }
 
 spec fn rents_on(record: Record, parcel: Int) -> Bool {

@@ -3,8 +3,10 @@
 part of waterfront
 
 // For how many quarters a tenant had searched when its turn came, or none if it had no turn. One
-// that's displaced has its first turn in the same quarter.
+// that's displaced has its first turn in the same quarter, and one that returns by right needs
+// none.
 spec fn wait_before_turn(before: Record, after: Record) -> Size? {
+  if has_returned(before, after) { return none }
   if before.status is :searching(quarters) { return quarters }
   if after.history.size > before.history.size { 0 } else { none }
 }
@@ -13,25 +15,28 @@ spec fn waits_before_turns(before: [Record], after: [Record]) -> [Size?] {
   range_list(0, min(before.size, after.size)).map(id => wait_before_turn(before[id], after[id]))
 }
 
-// A seeker who finds nothing leaves just when its patience is spent, and the entry of one who moves
-// in names the lease that it signed.
+// A seeker who finds nothing leaves just when its patience is spent, unless it holds a right of
+// return. The entry of one who moves in names the lease that it signed.
 spec fn ends_its_turn(before: Record, after: Record, now: Int, rules: Rules) -> Bool {
   waited = wait_before_turn(before, after) else return true
   match after.status {
-    :searching(quarters) => waited < rules.patience and quarters == waited + 1
+    :searching(quarters) =>
+      (waited < rules.patience or held_right(after) is not none) and quarters == waited + 1
     :left(departure) => waited >= rules.patience and departure.quarter == now
-    :housed(lease) => if after.history.size > 0 {
-      after.history[after.history.size - 1].outcome is :rehoused(move)
-        and move.quarter == now
-        and move.lease == lease
-    } else {
-      true
-    }
+    :housed(lease) => is_rehoused(after, lease, now)
   }
 }
 
-// Says whether another tenant had its unit before this seeker's turn. Either it kept its old one,
-// or it had searched longer, or as long and has a lower id.
+spec fn is_rehoused(record: Record, lease: Lease, now: Int) -> Bool {
+  if record.history.size > 0 {
+    record.history[record.history.size - 1].outcome is :rehoused(move)
+      and move.quarter == now
+      and move.lease == lease
+  }
+}
+
+// Says whether another tenant had its unit before this seeker's turn. Either it kept its old one
+// or returned by right, or it had searched longer, or as long and has a lower id.
 spec fn is_ahead(other: Int, id: Int, waits: [Size?]) -> Bool {
   if not (0 <= other < waits.size and 0 <= id < waits.size) { return true }
   theirs = waits[other] else return true

@@ -47,8 +47,10 @@ spec fn tenants_are_in_suitable_buildings(records: [Record], sites: [Site]) -> B
 }
 
 // Households need homes, workshops need workspace, and boatyards need workspace with water access.
-spec fn suits(kind: Kind, site: Site) -> Bool {
-  (kind is :household) == (site.building.use is :homes)
+spec fn suits(kind: Kind, site: Site) -> Bool { would_suit(kind, site.building, site) }
+
+spec fn would_suit(kind: Kind, building: Building, site: Site) -> Bool {
+  (kind is :household) == (building.use is :homes)
     and if kind is :boatyard { site.has_water_access }
 }
 

@@ -40,11 +40,14 @@ spec fn stays_the_same_tenant(before: Record, after: Record) -> Bool {
     and if before.status is :left(_) { identical(after, before) }
 }
 
-// No entry is lost, and only the outcome of a search that was going on can change.
+// No entry is lost, and all that can change is the outcome of a search that was going on, and a
+// right that was held.
 spec fn keeps_its_history(before: Record, after: Record) -> Bool {
   after.history.size >= before.history.size and every at, entry in before.history {
     after.history[at] == entry
-      or (entry.outcome is :still_searching and is_same_loss(after.history[at], entry))
+      or (entry.outcome is :still_searching
+        and is_same_loss(after.history[at], entry)
+        and (entry.right is :held or after.history[at].right == entry.right))
   }
 }
 
@@ -83,7 +86,7 @@ spec fn is_renewed_or_told_why(
   if lease.ends > now { return true }
   if lease.parcel >= start.size or lease.parcel >= end.size { return false }
 
-  rent = rent_asked(lease.parcel, start, end)
+  rent = rent_renewed(lease, start, end)
   is_clearing = start[lease.parcel].stage is :clearing(_)
   if rent <= before.budget and not is_clearing {
     return after.history == before.history
@@ -100,7 +103,8 @@ spec fn is_renewed_or_told_why(
   }
 }
 
-// A lease that's new or renewed is at the asking rent, and for the full term.
+// A lease that's new or renewed is for the full term. A seeker pays the asking rent, and a renewal
+// or a return costs one renewal of the old lease.
 spec fn signs_on_the_usual_terms(
   before: Record,
   after: Record,
@@ -109,6 +113,13 @@ spec fn signs_on_the_usual_terms(
   end: [Site],
 ) -> Bool {
   if after.status is :housed(lease) and after.status != before.status {
-    lease.rent == rent_asked(lease.parcel, start, end) and lease.ends == ends
+    lease.ends == ends
+      and if before.status is :housed(ended) and after.history.size == before.history.size {
+        lease.rent == rent_renewed(ended, start, end)
+      } else if has_returned(before, after) and held_right(before) is some(loss) {
+        lease.parcel == loss.lease.parcel and lease.rent == rent_renewed(loss.lease, start, end)
+      } else {
+        lease.rent == rent_asked(lease.parcel, start, end)
+      }
   }
 }

@@ -45,20 +45,20 @@ proof fn vacancies_show_at_the_end(
   id: Int,
   waits: [Size?],
   now: Int,
-  renewed: [Site],
+  opened: [Site],
   matched: [Site],
   start: [Site],
   end: [Site],
 ) {
-  require renewed.size == start.size, matched.size == start.size, end.size == start.size
+  require opened.size == start.size, matched.size == start.size, end.size == start.size
   require every parcel, site in start {
-    is_open(site, now) == is_open(renewed[parcel], now)
-      and site.building == renewed[parcel].building
+    is_open(site, now) == is_open(opened[parcel], now)
+      and site.building == opened[parcel].building
       and has_same_occupants(matched[parcel], end[parcel])
   }
 
   claim vacancies_at_turn(id, waits, now, start, end)
-    == vacancies_at_turn(id, waits, now, renewed, matched)
+    == vacancies_at_turn(id, waits, now, opened, matched)
 }
 
 proof fn served_on_the_same_terms(
@@ -158,7 +158,7 @@ proof fn all_turns_serve(start: District, end: District) {
 // What matching did can be read from the district before and after the whole quarter.
 proof fn serving_shows_at_the_end(
   start: District,
-  renewed: District,
+  opened: District,
   matched: District,
   end: District,
 ) {
@@ -166,17 +166,17 @@ proof fn serving_shows_at_the_end(
   spec waits = waits_before_turns(start.records, end.records)
 
   require identical(end.records, matched.records)
-  require waits == waits_before_turns(renewed.records, matched.records)
-  require has_same_map(renewed.sites, start.sites), has_same_caps(matched.sites, end.sites)
+  require waits == waits_before_turns(opened.records, matched.records)
+  require has_same_map(opened.sites, start.sites), has_same_caps(matched.sites, end.sites)
   require matched.sites.size == start.sites.size
   require every parcel, site in start.sites {
-    is_open(site, now) == is_open(renewed.sites[parcel], now)
-      and site.building == renewed.sites[parcel].building
+    is_open(site, now) == is_open(opened.sites[parcel], now)
+      and site.building == opened.sites[parcel].building
       and has_same_occupants(matched.sites[parcel], end.sites[parcel])
       and matched.sites[parcel].appeal == end.sites[parcel].appeal
   }
 
-  require serves_every_seeker(renewed.records, matched.records, now, renewed.sites, matched.sites)
+  require serves_every_seeker(opened.records, matched.records, now, opened.sites, matched.sites)
 
   claim serves_every_seeker(start.records, end.records, now, start.sites, end.sites)
 
@@ -190,12 +190,12 @@ proof fn serving_shows_at_the_end(
       )
     }
   } by {
-    vacancies_show_at_the_end(id, waits, now, renewed.sites, matched.sites, start.sites, end.sites)
+    vacancies_show_at_the_end(id, waits, now, opened.sites, matched.sites, start.sites, end.sites)
     spec vacancies = vacancies_at_turn(id, waits, now, start.sites, end.sites)
     served_on_the_same_terms(
       end.records[id],
       vacancies,
-      renewed.sites,
+      opened.sites,
       matched.sites,
       start.sites,
       end.sites,
@@ -215,6 +215,19 @@ proof fn no_vacancy_is_left_over(id: Int, start: District, end: District) {
 
   require is_treated_fairly(id, start.records[id], end.records[id], end.quarter, start.sites)
   require serves_every_seeker(start.records, end.records, end.quarter, start.sites, end.sites)
+  require if has_returned(start.records[id], end.records[id]) {
+    end.records[id].status is :housed(_)
+  }
 
   claim is_not_passed_over(start.records[id], end.records[id], end.sites)
+
+  if start.records[id].status is :left(_) or end.records[id].status is :housed(_) { return }
+  spec waits = waits_before_turns(start.records, end.records)
+  spec vacancies = vacancies_at_turn(id, waits, end.quarter, start.sites, end.sites)
+  prove waits[id] is not none
+  prove is_well_served(end.records[id], vacancies, start.sites, end.sites)
+  prove vacancies.size == end.sites.size
+  prove every parcel, site in end.sites {
+    if is_to_let(site) { vacancies[parcel] }
+  }
 }
