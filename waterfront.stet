@@ -275,6 +275,11 @@ export fn District.advance(edit self) -> Summary {
     }
   }
 
+  claim offers_go_in_turn(old @records, @records, @quarter, old @sites, @sites)
+  claim every id, before in old @records {
+    gets_and_keeps_its_right(before, @records[id], @quarter, old @sites)
+  }
+
   // Each seeker has one turn, and gets the best vacancy that there is then.
   claim every id, before in old @records { ends_its_turn(before, @records[id], @quarter, @rules) }
   claim serves_every_seeker(old @records, @records, @quarter, old @sites, @sites)
@@ -324,6 +329,7 @@ export fn District.advance(edit self) -> Summary {
     if has_returned(before, @records[id]) { @records[id].status is :housed(_) }
   }
 
+  proof offers_show_at_the_end(old self, renewed, opened, self)
   proof same_works_are_begun(old @sites, @sites, matched.sites, @sites)
   proof serving_shows_at_the_end(old self, opened, matched, self)
   @summary()

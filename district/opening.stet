@@ -36,6 +36,8 @@ fn District.open_buildings(edit self) {
     }
   }
 
+  claim offers_go_in_turn(old @records, @records, @quarter, old @sites, @sites)
+
   if not @sites.any(site => site.is_ready(@quarter)) { return }
 
   holders = @holders_due()
@@ -50,6 +52,10 @@ fn District.open_buildings(edit self) {
       } else {
         identical(@records[other], before)
       }
+    }
+
+    invariant every done in holders[..turn] {
+      is_offered_in_turn(done, old @records, @records, @sites)
     }
 
     invariant leases_are_honored(@records, @sites)
@@ -67,11 +73,39 @@ fn District.open_buildings(edit self) {
     prove not holders[..turn].has(id)
     prove identical(@records[id], (old @records)[id])
     prove is_due_an_offer(@records[id], @quarter, old @sites)
+    prove every occupant in @sites[parcel].occupants {
+      if occupant is some(other) {
+        holders[..turn].has(other) and last_right(@records[other]) is :used
+      }
+    }
+
+    prove every done in holders[..turn] { is_offered_before(done, id, old @records) }
+    spec lost = @records[id].last_displacement().lease
+    prove renewal_in(@sites[parcel], lost.rent) == rent_renewed(lost, old @sites, old @sites)
     spec records = @records
     spec sites = @sites
     offer_return(id, edit @records[id], edit @sites[parcel], @quarter, @rules)
+    prove is_treated_fairly(id, records[id], @records[id], @quarter, old @sites)
+    prove answers_its_offer(records[id], @records[id], @quarter, old @sites, old @sites)
+    prove signs_on_the_usual_terms(
+      records[id],
+      @records[id],
+      @quarter + @rules.lease_quarters,
+      old @sites,
+      old @sites,
+    )
     prove had_its_offer(id, records[id], @records[id], @quarter, @rules, old @sites)
     prove knows_its_right(@records[id])
+    proof an_offer_goes_in_turn(
+      id,
+      parcel,
+      holders[..turn],
+      old @records,
+      records,
+      sites,
+      @records,
+      @sites,
+    )
     proof an_offer_keeps_the_leases(id, parcel, records, sites, @records, @sites)
   }
 
@@ -92,6 +126,7 @@ fn District.holders_due(self) -> List<TenantId> {
   }
 
   claim every i in 0..result.size, j in 0..i { result[i] != result[j] }
+  claim every j in 0..result.size, i in 0..j { is_offered_before(result[i], result[j], @records) }
 
   var holders = List<TenantId>()
   for id, record in @records {
@@ -109,10 +144,25 @@ fn offer_return(id: TenantId, edit holder: Record, edit site: Site, now: Size, r
   proved require history_is_up_to_date(holder)
   claim knows_its_first_vacancy(site) and history_is_up_to_date(holder)
   claim holder.returns_to is none and last_right(holder) is not :held
+  claim if held_right(old holder) is some(loss) {
+    renewal = renewal_in(old site, loss.lease.rent)
+    if holder.status is :housed(lease) {
+      lease.rent == renewal
+    } else {
+      last_right(holder) is :no_unit_left
+        or (last_right(holder) is :too_dear(offered) and offered == renewal)
+    }
+  }
+
   claim site.occupants.size == old site.occupants.size
+  claim if not site.is_rebuilding() {
+    (last_right(holder) is :no_unit_left) == (old site.first_vacant == site.occupants.size)
+  }
+
+  claim (holder.status is :housed(_)) == (last_right(holder) is :used)
   claim if holder.status is :housed(lease) {
     lease.unit < site.occupants.size
-      and (old site.occupants)[lease.unit] is none
+      and lease.unit == old site.first_vacant
       and site.occupants == (old site.occupants).with_item_at(lease.unit, id)
   } else {
     site.occupants == old site.occupants

@@ -38,7 +38,11 @@ fn District.renew_leases(edit self) {
   }
 
   claim every id, before in old @records {
-    if @records[id].history.size > before.history.size { @records[id].status == :searching(0) }
+    if @records[id].history.size > before.history.size {
+      @records[id].status == :searching(0)
+        and last_right(@records[id])
+          == if is_owed_a_right(before, old @sites) { :held } else { :never_given }
+    }
   }
 
   claim every id, before in old @records {

@@ -65,3 +65,83 @@ spec fn answers_its_offer(
     :never_given | :held | :given_up => false
   }
 }
+
+// A right is given just when it's owed. Until its offer, it's only lost by taking a unit.
+spec fn gets_and_keeps_its_right(before: Record, after: Record, now: Int, sites: [Site]) -> Bool {
+  if is_due_an_offer(before, now, sites) { return true }
+  is_displaced = after.history.size > before.history.size
+  has_right = if is_displaced {
+    is_owed_a_right(before, sites)
+  } else {
+    last_right(before) is :held
+  }
+
+  if has_right {
+    last_right(after) == if after.status is :housed(_) { :given_up } else { :held }
+  } else {
+    last_right(after) == if is_displaced { :never_given } else { last_right(before) }
+  }
+}
+
+spec fn is_owed_a_right(record: Record, sites: [Site]) -> Bool {
+  record.status is :housed(lease)
+    and lease.parcel < sites.size
+    and sites[lease.parcel].has_right_of_return
+    and sites[lease.parcel].stage is :clearing(plan)
+    and would_suit(record.kind, plan.building, sites[lease.parcel])
+}
+
+// Of two holders, the earlier displaced has its offer first, with ties going by id.
+spec fn is_offered_before(other: Int, id: Int, records: [Record]) -> Bool {
+  0 <= other < records.size
+    and 0 <= id < records.size
+    and held_right(records[other]) is some(theirs)
+    and held_right(records[id]) is some(own)
+    and (theirs.quarter < own.quarter or (theirs.quarter == own.quarter and other < id))
+}
+
+// Says whether a unit went to a holder who returned before this one's offer.
+spec fn went_to_an_earlier_holder(
+  unit: Int,
+  site: Site,
+  id: Int,
+  before: [Record],
+  after: [Record],
+) -> Bool {
+  0 <= unit < site.occupants.size
+    and site.occupants[unit] is some(other)
+    and other < after.size
+    and is_offered_before(other, id, before)
+    and last_right(after[other]) is :used
+}
+
+// A holder is offered the lowest unit that earlier holders have left, if they've left any.
+spec fn is_offered_in_turn(id: Int, before: [Record], after: [Record], end: [Site]) -> Bool {
+  if not (0 <= id < before.size and id < after.size) { return false }
+  loss = held_right(before[id]) else return false
+  if loss.lease.parcel >= end.size { return false }
+  site = end[loss.lease.parcel]
+  if after[id].status is :housed(lease) and last_right(after[id]) is :used {
+    every unit in 0..lease.unit { went_to_an_earlier_holder(unit, site, id, before, after) }
+  } else if last_right(after[id]) is :no_unit_left {
+    every unit in 0..Int(site.building.units) {
+      went_to_an_earlier_holder(unit, site, id, before, after)
+    }
+  } else {
+    any unit in 0..Int(site.building.units) {
+      not went_to_an_earlier_holder(unit, site, id, before, after)
+    }
+  }
+}
+
+spec fn offers_go_in_turn(
+  before: [Record],
+  after: [Record],
+  now: Int,
+  start: [Site],
+  end: [Site],
+) -> Bool {
+  every id, record in before {
+    if is_due_an_offer(record, now, start) { is_offered_in_turn(id, before, after, end) }
+  }
+}
