@@ -3,7 +3,7 @@
 part district/matching, district/opening, district/quarter, district/rebuilding
 part promises/appeal, promises/parcels, promises/refusals, promises/reports
 part promises/rights, promises/seekers, promises/state, promises/tenants
-part proofs/matching, proofs/opening, proofs/rebuilding, proofs/reports
+part proofs/matching, proofs/opening, proofs/protections, proofs/rebuilding, proofs/reports
 
 import ./district/appeal { Point, Work, lift_from }
 import ./district/parcels { Building, Parcel, ParcelId, Plan, Site, Stage, TenantId, Use }
@@ -268,6 +268,12 @@ export fn District.advance(edit self) -> Summary {
     )
   }
 
+  claim every id, before in old @records {
+    rises_within_the_limit(before, @records[id], old @sites)
+  } by {
+    the_limit_holds(id, old self, self)
+  }
+
   // Each holder of a right of return has one offer, in the quarter that its building opens.
   claim every id, before in old @records {
     if is_due_an_offer(before, @quarter, old @sites) {
@@ -276,6 +282,10 @@ export fn District.advance(edit self) -> Summary {
   }
 
   claim offers_go_in_turn(old @records, @records, @quarter, old @sites, @sites)
+  claim every id in 0..@records.size { nobody_goes_before(id, old @records, @records) } by {
+    holders_go_first(id, old self, self)
+  }
+
   claim every id, before in old @records {
     gets_and_keeps_its_right(before, @records[id], @quarter, old @sites)
   }

@@ -145,3 +145,21 @@ spec fn offers_go_in_turn(
     if is_due_an_offer(record, now, start) { is_offered_in_turn(id, before, after, end) }
   }
 }
+
+// Whoever signs for a unit in a holder's building, with no right to it, comes after the holder's
+// offer: the holder has a lower unit there, or couldn't pay.
+spec fn nobody_goes_before(id: Int, before: [Record], after: [Record]) -> Bool {
+  if not 0 <= id < before.size or after.size != before.size { return false }
+  loss = held_right(before[id]) else return true
+  every other, record in after {
+    if record.status is :housed(theirs)
+        and theirs.parcel == loss.lease.parcel
+        and record.status != before[other].status
+        and held_right(before[other])?.lease.parcel != some(theirs.parcel) {
+      last_right(after[id]) is :too_dear(_)
+        or (after[id].status is :housed(own)
+          and own.parcel == theirs.parcel
+          and own.unit < theirs.unit)
+    }
+  }
+}

@@ -123,3 +123,19 @@ spec fn signs_on_the_usual_terms(
       }
   }
 }
+
+// However it came about, nobody who stays on a parcel, or comes back to it while holding a right,
+// pays more than the limit above its last rent there.
+spec fn rises_within_the_limit(before: Record, after: Record, sites: [Site]) -> Bool {
+  :housed(lease) = after.status else return true
+  last = lease_to_protect(before) else return true
+  if lease.parcel == last.parcel
+      and lease.parcel < sites.size
+      and sites[lease.parcel].rise_limit is some(limit) {
+    lease.rent <= last.rent or 100 * (lease.rent - last.rent) <= limit * last.rent
+  }
+}
+
+spec fn lease_to_protect(record: Record) -> Lease? {
+  if record.status is :housed(lease) { lease } else { held_right(record)?.lease }
+}
