@@ -1,6 +1,6 @@
 # Who Stays on the Waterfront
 
-A library, written in Stet and called from Go, that advances a redeveloping harbor district a quarter at a time. You give it parcels, invented tenants, public works, building plans and rent caps. It gives back occupancy, rents and the history of each displacement. The map and the names stay with you.
+A library, written in Stet and called from Go, that advances a redeveloping harbor district a quarter at a time. You give it parcels, invented tenants, public works, building plans and protections: rent caps, rise limits and a right of return. It gives back occupancy, rents and the history of each displacement. The map and the names stay with you.
 
 ## Try it
 You need Stet, Go 1.23 or later, and a C compiler.
@@ -12,7 +12,7 @@ go run ./cmd/promenade
 go test ./...
 ```
 
-The demo plays one harbor three ways: as it is, with a promenade, and with the promenade and rent caps. This is part of the second, where each parcel shows its let and total units, and a star marks new lofts:
+The demo plays one harbor four ways: as it is, with a promenade, with the promenade and rent caps, and with the promenade, a 3% rise limit and the right of return. This is part of the second, where each parcel shows its let and total units, and a star marks new lofts:
 
 ```text
              ~~~~~~~~~~~~~~~~~~~~~~~~~~~~~~~~~~~~~~~~~~~~~~~~~~~~~~~~~~~  average rent
@@ -75,20 +75,25 @@ func check(err error) {
 | `New`, `Close` | Make a district at quarter 0, and free it. Its parcels are fixed. |
 | `AddResident`, `AddSeeker` | Add a tenant who has a lease, or one who is looking. |
 | `AddWork`, `SetPlan` | Schedule a public work, or say what an owner would build. |
-| `SetCap`, `LiftCap` | Start or end a parcel's rent protection. |
+| `SetCap`, `LiftCap` | Start or end a parcel's cap on rents. |
+| `SetRiseLimit`, `LiftRiseLimit` | Start or end its limit on how far one renewal may raise a rent, from 0 to 65,535 percent. |
+| `SetRightOfReturn`, `LiftRightOfReturn` | Start or stop giving a right of return to those whom its rebuilding displaces. |
 | `Advance` | Plays a quarter, and returns its totals. |
-| `Summary`, `Parcels`, `Tenants` | Return the totals, each parcel's occupancy and rents, and where each tenant is. |
-| `Displacements` | Returns who lost which lease, when, why, and what came of it. |
+| `Summary`, `Parcels`, `Tenants` | Return the totals, each parcel's occupancy, rents and protections, and where each tenant is. |
+| `Displacements` | Returns who lost which lease, when, why, what came of it, and what became of any right of return. |
 
-You can make any of them between quarters, and from any goroutine.
+You can make any of them between quarters, and from any goroutine. A parcel's three protections are off at first, can be set in any mix at any stage, and outlast rebuilding. In its report, `IsProtected` is only about the cap.
 
 ## How a quarter goes
 Money is in whole units of your currency, rents and budgets are for one quarter, and distances are in meters. There's no chance in it, so the same calls always give the same district.
 
 1. **Appeal.** Buildings and public works that are due open. Each adds `lift × (reach − distance) / reach` to the appeal of the parcels within its reach, with the distance and the result rounded toward zero. A parcel's *asking rent* is `base rent × (100 + appeal) / 100`, rounded down, but never below 0 or above its cap.
-2. **Renewal.** A lease that ends is renewed at the asking rent. If the parcel is being cleared, or that rent is over the tenant's budget, the tenant is displaced and starts searching at once.
-3. **Matching.** Seekers take turns, longest search first and then by id. Each takes the most appealing vacancy that it can use and afford, with ties going to the cheapest and then by id. Households need homes, workshops need workspace, and boatyards need workspace with water access. A seeker who finds nothing tries for `Patience` more quarters, and then leaves for good.
-4. **Rebuilding.** A plan's *gain* is the new building's rent less the standing building's, both fully let, at today's appeal and under today's cap. Each unit's rent is rounded as an asking rent is, and an empty lot earns nothing. If the gain is above zero, and a year of it is at least `RequiredReturn` percent of the cost, the parcel starts *clearing*: no lease is signed or renewed. Once it's empty, which may be at once, construction starts.
+2. **Renewal.** A lease that ends is renewed at its *renewal rent*. That's the asking rent, or under a rise limit, the lower of that and `old rent × (100 + limit) / 100`, rounded down. If the parcel is being cleared, or that rent is over the tenant's budget, the tenant is displaced and starts searching at once. One that's displaced for rebuilding is given a *right of return* if that protection is on then, and its kind can use the planned building. Lifting the protection takes away no right.
+3. **Return.** Those who hold a right to a building that has just opened get one offer each, earliest displaced first and then by id. It's the lowest vacant unit, for the usual term, at the renewal rent of the lost lease under today's limit and cap. A holder who can pay takes it, whatever else is to let. If no unit is left, or else the rent is over its budget, the right ends, and the tenant takes its turn in the next step.
+4. **Matching.** Seekers take turns, longest search first and then by id. Each takes the most appealing vacancy that it can use and afford, at the asking rent, with ties going to the cheapest and then by id. Households need homes, workshops need workspace, and boatyards need workspace with water access. A seeker who finds nothing tries for `Patience` more quarters, and then leaves for good. A holder searches like anyone else, and gives up its right if it takes a unit. But it doesn't leave while it holds the right, and its quarters of searching go on counting.
+5. **Rebuilding.** A plan's *gain* is the new building's rent less the standing building's, both fully let, at today's appeal and under today's cap. Each unit's rent is rounded as an asking rent is, and an empty lot earns nothing. If the gain is above zero, and a year of it is at least `RequiredReturn` percent of the cost, the parcel starts *clearing*: no lease is signed or renewed. Once it's empty, which may be at once, construction starts.
+
+Owners judge plans at asking rents, whatever the rise limit or the rights of return. So an owner may rebuild for a gain that returning tenants won't pay.
 
 Owners don't forecast whether either building would fill. Who is in the building, and what their leases say, plays no part in the gain. So an owner may clear a full building for one that nobody can afford, or keep an empty one that would earn more only if it were let.
 
@@ -96,25 +101,34 @@ These formulas are invented, and haven't been fitted to a real city.
 
 A district of 10,000 parcels and 190,000 tenants plays ten years in under a second, even if a promenade prices them all out. The time grows about as fast as the district does, except that each work or new building that opens visits every parcel. Opening 10,000 of them among 10,000 parcels takes a fifth of a second, and 40,000 among 40,000 up to ten seconds.
 
+With a rise limit and the right of return on every parcel, it plays about as fast, though there may be more tenants to play. If the whole district is cleared and no building opens, all 190,000 search for the ten years. That takes about 0.6 seconds, against 0.2 if they have no rights and leave.
+
 ## What's proved
 These hold of the Stet library, for any calls in any order. The claims are in waterfront.stet, and their terms are in promises/.
 
 **Leases**
 - A tenant keeps its unit and its rent until its lease ends, and no quarter finishes with a renewal overdue.
-- A lease that ends is renewed, for the same unit, whenever the tenant can pay the asking rent and the parcel isn't being cleared.
-- Every lease that the library signs or renews is at that quarter's asking rent, lasts `LeaseQuarters`, and is within the parcel's cap and the tenant's budget. Only the caller changes a cap. The rent and the length that the caller gives for a resident are taken as they are, even if that rent is over the cap or the budget.
+- A lease that ends is renewed, for the same unit, whenever the tenant can pay the renewal rent and the parcel isn't being cleared.
+- Every lease that the library signs or renews lasts `LeaseQuarters`, and is within the parcel's cap and the tenant's budget. A seeker pays that quarter's asking rent, and a renewal or a return costs the renewal rent. Only the caller changes a protection. The rent and the length that the caller gives for a resident are taken as they are, even if that rent is over the cap or the budget.
+- Under a rise limit, no renewal or return raises a rent by more than that percentage.
 - A household is only ever in homes, and a workshop or a boatyard in workspace. A boatyard is never on a parcel without water access.
 - Every tenant is in exactly one unit that exists, is searching or has left. No unit has two tenants, no tenant is dropped or invented, and one that has left never returns.
 - A seeker or a resident gets the unit with the lowest number that's vacant in its building at the time.
 
+**The right of return**
+- A displaced tenant is given a right just when step 2 says so. Until its offer, it loses the right only by taking a unit elsewhere.
+- A holder is always searching, and so is never recorded as having left. Its building is yet to open, and is one that it can use.
+- Each holder has one offer, in the quarter that its building opens, and in the order of step 3. It returns to the lowest unit that earlier holders left. Otherwise its entry truly says that they left none, or names the renewal rent, which was over its budget.
+- Anyone who gets a unit in that building without a right to it comes after every holder's offer.
+
 **Searches**
-- Every seeker has one turn a quarter, in the order of step 3, and gets the best parcel that has a vacancy at that turn and that it can use and afford.
-- One that gets nothing had no such vacancy. It leaves if its patience is spent, and never sooner. Its reason is true of the vacancies at that turn: none suited it, or the rent that's named is the lowest of those that did, and is over its budget.
+- Every seeker that hasn't just returned has one turn a quarter, in the order of step 4, and gets the best parcel that has a vacancy at that turn and that it can use and afford.
+- One that gets nothing had no such vacancy. It leaves if its patience is spent and it holds no right of return, and never sooner. Its reason is true of the vacancies at that turn: none suited it, or the rent that's named is the lowest of those that did, and is over its budget.
 - No quarter ends with someone still searching, or just gone, while a unit that it could use and afford is to let.
 
 **The history**
-- A tenant that loses its unit gets exactly one entry, with the quarter, the lease, the parcel's appeal and the cause. Either the building was being cleared, or it wasn't, and the entry names the asking rent, which was over the budget.
-- A `Rehoused` outcome names the lease that was signed and the quarter, and a `Left` one is the tenant's own departure. Entries are never lost, and only an open search's outcome changes.
+- A tenant that loses its unit gets exactly one entry, with the quarter, the lease, the parcel's appeal and the cause. Either the building was being cleared, or it wasn't, and the entry names the renewal rent, which was over the budget.
+- A `Rehoused` outcome names the lease that was signed and the quarter, and a `Left` one is the tenant's own departure. Entries are never lost, and all that changes in one is an open search's outcome, and a right that was held.
 - `Displacements` returns every entry once, by quarter and then by tenant.
 
 **Appeal and rebuilding**
@@ -124,7 +138,7 @@ These hold of the Stet library, for any calls in any order. The claims are in wa
 - A building is replaced only by the one in its plan, which opens with all of its units.
 
 **Reports and calls**
-- `Tenants` gives each tenant's status. `Parcels` gives each parcel's stage, use, units, appeal, asking rent and cap, and its occupancy and rent roll are those of the tenants' leases.
+- `Tenants` gives each tenant's status. `Parcels` gives each parcel's stage, use, units, appeal, asking rent and protections, and its occupancy and rent roll are those of the tenants' leases.
 - `Summary` and `Advance` count every tenant once, and their vacant units are the standing units less the housed tenants.
 - A valid call is never refused. One that is refused names a true reason, and changes nothing.
 
@@ -132,7 +146,7 @@ These hold of the Stet library, for any calls in any order. The claims are in wa
 They're about calls that return. Arithmetic overflow, some indexes and ranges, and three internal assumptions are checked at run time. The only input that's known to fail a check is millions of the strongest works on one spot, which overflow a rent. If a check fails or memory runs out, the call returns `ErrStopped` and that district is closed.
 
 These are only tested:
-- That the work of a year grows about as fast as the district, whatever its shape, if it has few works and plans.
+- That the work of a year grows about as fast as the district, whatever its shape, if it has few works and plans, and that a whole city returns within the same limit on work as it leaves.
 - The Go wrapper: its conversions, its refusal of unknown constants, its lock and `Close`.
 - The demo, and that a district the size of a city plays to the end.
 
