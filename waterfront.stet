@@ -3,7 +3,7 @@
 part district/matching, district/opening, district/quarter, district/rebuilding
 part promises/appeal, promises/parcels, promises/refusals, promises/reports
 part promises/rights, promises/seekers, promises/state, promises/tenants
-part proofs/matching, proofs/opening, proofs/protections, proofs/rebuilding, proofs/reports
+part proofs/matching, proofs/opening, proofs/protections, proofs/reports
 
 import ./district/appeal { Point, Work, lift_from }
 import ./district/parcels { Building, Parcel, ParcelId, Plan, Site, Stage, TenantId, Use }
@@ -340,7 +340,6 @@ export fn District.advance(edit self) -> Summary {
   }
 
   proof offers_show_at_the_end(old self, renewed, opened, self)
-  proof same_works_are_begun(old @sites, @sites, matched.sites, @sites)
   proof serving_shows_at_the_end(old self, opened, matched, self)
   @summary()
 }

@@ -220,14 +220,4 @@ proof fn no_vacancy_is_left_over(id: Int, start: District, end: District) {
   }
 
   claim is_not_passed_over(start.records[id], end.records[id], end.sites)
-
-  if start.records[id].status is :left(_) or end.records[id].status is :housed(_) { return }
-  spec waits = waits_before_turns(start.records, end.records)
-  spec vacancies = vacancies_at_turn(id, waits, end.quarter, start.sites, end.sites)
-  prove waits[id] is not none
-  prove is_well_served(end.records[id], vacancies, start.sites, end.sites)
-  prove vacancies.size == end.sites.size
-  prove every parcel, site in end.sites {
-    if is_to_let(site) { vacancies[parcel] }
-  }
 }

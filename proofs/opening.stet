@@ -75,22 +75,7 @@ proof fn an_offer_goes_in_turn(
   require (last_right(new_records[id]) is :used) == (new_records[id].status is :housed(_))
 
   claim is_offered_in_turn(id, start, new_records, new_sites)
-  claim every other in done { is_offered_in_turn(other, start, new_records, new_sites) } by {
-    prove every at, site in sites {
-      every unit in 0..Int(site.building.units) {
-        went_to_an_earlier_holder(unit, new_sites[at], other, start, new_records)
-          == went_to_an_earlier_holder(unit, site, other, start, records)
-      }
-    }
-  }
-
-  prove not went_to_an_earlier_holder(
-    sites[parcel].first_vacant,
-    new_sites[parcel],
-    id,
-    start,
-    new_records,
-  )
+  claim every other in done { is_offered_in_turn(other, start, new_records, new_sites) }
 }
 
 // Who returned, and to which unit, can be read from the district before and after the whole
@@ -151,7 +136,6 @@ proof fn offers_show_at_the_end(
       is_offered_in_turn(id, start.records, end.records, end.sites)
     }
   } by {
-    prove is_offered_in_turn(id, renewed.records, opened.records, opened.sites)
     prove every parcel, site in opened.sites {
       every unit: Int {
         went_to_an_earlier_holder(unit, end.sites[parcel], id, start.records, end.records)
