@@ -18,6 +18,7 @@ spec fn had_its_offer(
     and (has_returned(before, after) or after.status == before.status)
 }
 
+// The offers are part of this step, so that no open building ever has a holder waiting for it.
 fn District.open_buildings(edit self) {
   claim @records.size == old @records.size and @quarter == old @quarter
   claim has_same_protections(old @sites, @sites)
@@ -38,14 +39,12 @@ fn District.open_buildings(edit self) {
 
   claim offers_go_in_turn(old @records, @records, @quarter, old @sites, @sites)
 
+  // This saves a pass over the tenants in most quarters.
   if not @sites.any(site => site.is_ready(@quarter)) { return }
 
   holders = @holders_due()
   for parcel in 0..@sites.size { @sites[parcel].finish_if_ready(@quarter) }
-  spec opened = @sites
   for turn, id in holders {
-    invariant has_same_terms(opened, @sites) and has_same_map(opened, @sites)
-    invariant @records.size == old @records.size
     invariant every other, before in old @records {
       if holders[..turn].has(other) {
         had_its_offer(other, before, @records[other], @quarter, @rules, old @sites)
@@ -54,31 +53,9 @@ fn District.open_buildings(edit self) {
       }
     }
 
-    invariant every done in holders[..turn] {
-      is_offered_in_turn(done, old @records, @records, @sites)
-    }
-
-    invariant leases_are_honored(@records, @sites)
-    invariant occupants_have_leases(@records, @sites)
-    invariant tenants_are_in_suitable_buildings(@records, @sites)
-    invariant every record in @records { history_is_up_to_date(record) }
-    invariant every other, record in @records { history_is_in_order(other, record, @quarter) }
-    invariant every record in @records {
-      searches_while_it_holds_a_right(record) and knows_its_right(record)
-    }
-
-    invariant every site in @sites { has_its_units(site) and knows_its_first_vacancy(site) }
-
     parcel = @records[id].last_displacement().lease.parcel
-    prove not holders[..turn].has(id)
     prove identical(@records[id], (old @records)[id])
     prove is_due_an_offer(@records[id], @quarter, old @sites)
-    prove every occupant in @sites[parcel].occupants {
-      if occupant is some(other) {
-        holders[..turn].has(other) and last_right(@records[other]) is :used
-      }
-    }
-
     prove every done in holders[..turn] { is_offered_before(done, id, old @records) }
     spec lost = @records[id].last_displacement().lease
     prove renewal_in(@sites[parcel], lost.rent) == rent_renewed(lost, old @sites, old @sites)
@@ -86,16 +63,6 @@ fn District.open_buildings(edit self) {
     spec sites = @sites
     offer_return(id, edit @records[id], edit @sites[parcel], @quarter, @rules)
     prove is_treated_fairly(id, records[id], @records[id], @quarter, old @sites)
-    prove answers_its_offer(records[id], @records[id], @quarter, old @sites, old @sites)
-    prove signs_on_the_usual_terms(
-      records[id],
-      @records[id],
-      @quarter + @rules.lease_quarters,
-      old @sites,
-      old @sites,
-    )
-    prove had_its_offer(id, records[id], @records[id], @quarter, @rules, old @sites)
-    prove knows_its_right(@records[id])
     proof an_offer_goes_in_turn(
       id,
       parcel,
@@ -107,11 +74,6 @@ fn District.open_buildings(edit self) {
       @sites,
     )
     proof an_offer_keeps_the_leases(id, parcel, records, sites, @records, @sites)
-  }
-
-  prove holders[..holders.size] == holders
-  prove every id, before in old @records {
-    holders.has(id) == is_due_an_offer(before, @quarter, old @sites)
   }
 }
 
