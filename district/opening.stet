@@ -63,6 +63,9 @@ fn District.open_buildings(edit self) {
     spec sites = @sites
     offer_return(id, edit @records[id], edit @sites[parcel], @quarter, @rules)
     prove is_treated_fairly(id, records[id], @records[id], @quarter, old @sites)
+
+    // The proof only just passes without this step, and the one after the loop.
+    prove had_its_offer(id, records[id], @records[id], @quarter, @rules, old @sites)
     proof an_offer_goes_in_turn(
       id,
       parcel,
@@ -74,6 +77,11 @@ fn District.open_buildings(edit self) {
       @sites,
     )
     proof an_offer_keeps_the_leases(id, parcel, records, sites, @records, @sites)
+  }
+
+  // Every holder that was due an offer has had it.
+  prove every id, before in old @records {
+    holders[..holders.size].has(id) == is_due_an_offer(before, @quarter, old @sites)
   }
 }
 
