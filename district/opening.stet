@@ -53,9 +53,22 @@ fn District.open_buildings(edit self) {
       }
     }
 
+    // A later offer changes nothing for those who went before.
+    invariant every done in holders[..turn] {
+      is_offered_in_turn(done, old @records, @records, @sites)
+    }
+
     parcel = @records[id].last_displacement().lease.parcel
     prove identical(@records[id], (old @records)[id])
     prove is_due_an_offer(@records[id], @quarter, old @sites)
+
+    // The building is new, so whoever is in it has just returned.
+    prove every occupant in @sites[parcel].occupants {
+      if occupant is some(other) {
+        holders[..turn].has(other) and last_right(@records[other]) is :used
+      }
+    }
+
     prove every done in holders[..turn] { is_offered_before(done, id, old @records) }
     spec lost = @records[id].last_displacement().lease
     prove renewal_in(@sites[parcel], lost.rent) == rent_renewed(lost, old @sites, old @sites)
