@@ -1,7 +1,7 @@
 # Notes
 
 ## Open questions about the spec
-None.
+- **What should become of a right of return when its plan is called off?** The ticket doesn't say, so rule 14 decides. The holder keeps its right, and has its one offer in the next quarter, for the old building. Until then `AddResident` is refused on that parcel, though the ticket has its units to let again, since the resident would get one before the offer. The right could instead end with the plan. Then no resident would be refused, but a holder could leave for good, or lose its old home to a newcomer, because the building was saved.
 
 ## Rules that must always hold
 1. My rent changes only when my lease is renewed, and nobody puts me out before it ends.
@@ -19,6 +19,8 @@ None.
 13. Under a rise limit, no renewal or return raises my rent by more than that percentage, or beyond the cap or my budget.
 14. While I hold a right of return I'm never recorded as having left, and nobody without one gets a unit in that building before my offer.
 15. A city with a rise limit and the right of return on every parcel plays about as fast as one with neither.
+16. Once a plan is called off, nobody more is displaced for it, and its building never goes up unless it's planned again.
+17. Calling off a plan changes no running lease, and no other parcel.
 
 ## Other rules that a user would notice
 - A parcel has one use, and its units are all alike. For mixed use, put two parcels on one spot.
@@ -30,10 +32,12 @@ None.
 - A limited rent is rounded down each time, so a very low one may never rise: 19 stays 19 under a limit of 5%.
 - `AddResident` takes a rent as it's given, in any quarter, even if it's over the cap or the budget. A rise limit starts from that rent.
 - A lease that's signed or renewed in the quarter that clearing starts runs its full term, and construction waits for it.
-- Clearing can't be called off, even by a later cap, and the parcel takes no other plan until it has reopened.
+- Only the caller can call off a clearing, and only while the old building stands. A later cap doesn't, and the parcel takes no other plan until it has been called off or has reopened.
+- A holder whose plan is called off has its offer in the next quarter even if the parcel has been planned again. It's for the lowest vacant unit, which may not be the one that it lost.
+- Calling off a plan gives nobody a right of return. So a boatyard that had none, because homes were planned, has no priority for its old shed.
 - A tenant who is priced out gets no right of return, and turning the protection on gives none to those who were displaced before.
 - A holder of a right of return has no priority anywhere but in its own building, beyond the length of its search. It can't turn down a unit elsewhere that it can use and afford, even one that's dearer than its offer would be.
 - A building's influence, like a work's, lasts for good, even if the parcel is rebuilt again.
 - Appeal has no limit.
-- `VacantUnits` includes the empty units of a building that's being cleared, though they aren't to let.
+- `VacantUnits` includes the empty units of a building that's being cleared, or that's held for offers of return, though they aren't to let.
 - A newcomer who never finds a unit is recorded as having left, but has no displacement.
