@@ -53,7 +53,7 @@ pub type District {
     every parcel, before in old @sites { @sites[parcel].appeal == before.appeal }
   }
   claim every pub method except [advance, add_work] { @unopened_works == old @unopened_works }
-  claim every pub method except [advance, set_plan] {
+  claim every pub method except [advance, set_plan, call_off_plan] {
     every parcel, before in old @sites { @sites[parcel].stage == before.stage }
   }
   claim every pub method except [set_cap] { has_same_caps(old @sites, @sites) }
@@ -93,6 +93,7 @@ pub type Refusal =
   | unsuitable_parcel
   | no_vacant_unit
   | already_rebuilding
+  | already_demolished
 
 // The lease of a tenant who already lives or works in the district.
 pub data Tenancy { parcel: Int, rent: u32, quarters_left: u16 }
@@ -243,6 +244,27 @@ export fn District.set_plan(edit self, parcel: Int, plan: Plan) fails Refusal {
   if plan.quarters == 0 { fail :zero_quarters }
   if @sites[id].is_rebuilding() { fail :already_rebuilding }
   @sites[id].stage = :planned(plan)
+}
+
+// Drops a parcel's plan, if it has one, while the old building still stands. It moves nobody.
+export fn District.call_off_plan(edit self, parcel: Int) fails Refusal {
+  claim match refusal_of_calling_off(parcel, old @sites) {
+    some(refusal) => fails Refusal(reason) and reason == refusal
+    none => succeeds
+  }
+
+  claim if succeeds {
+    identical(@sites[parcel], Site { ..(old @sites)[parcel], stage: :settled })
+  } else {
+    identical(self, old self)
+  }
+
+  claim identical(@records, old @records)
+  claim every other, site in old @sites { other == parcel or identical(@sites[other], site) }
+
+  id = @known_parcel(parcel)
+  if @sites[id].stage is :under_construction(_) { fail :already_demolished }
+  @sites[id].stage = :settled
 }
 
 // Plays the next quarter.

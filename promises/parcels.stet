@@ -139,8 +139,9 @@ spec fn is_as_given(site: Site, parcel: Parcel) -> Bool {
     and site.stage is :settled
 }
 
-// Compares one parcel at the start and the end of the quarter `now`. Clearing is never called off,
-// construction starts as soon as the parcel is empty, and it takes just as long as the plan says.
+// Compares one parcel at the start and the end of the quarter `now`. No owner calls off a
+// clearing, construction starts as soon as the parcel is empty, and it takes just as long as the
+// plan says.
 spec fn builds_on_time(before: Site, after: Site, now: Int) -> Bool {
   match before.stage {
     :settled => after.stage is :settled

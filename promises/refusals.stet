@@ -16,3 +16,9 @@ spec fn refusal_of_plan(parcel: Int, plan: Plan, sites: [Site]) -> Refusal? {
   if sites[parcel].stage is :clearing(_) | :under_construction(_) { return :already_rebuilding }
   none
 }
+
+spec fn refusal_of_calling_off(parcel: Int, sites: [Site]) -> Refusal? {
+  if not 0 <= parcel < sites.size { return :unknown_parcel }
+  if sites[parcel].stage is :under_construction(_) { return :already_demolished }
+  none
+}
