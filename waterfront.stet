@@ -94,6 +94,7 @@ pub type Refusal =
   | no_vacant_unit
   | already_rebuilding
   | already_demolished
+  | held_for_return
 
 // The lease of a tenant who already lives or works in the district.
 pub data Tenancy { parcel: Int, rent: u32, quarters_left: u16 }
@@ -174,6 +175,7 @@ export fn District.add_resident(edit self, tenant: Tenant, tenancy: Tenancy) -> 
   if tenancy.quarters_left == 0 { fail :zero_quarters }
   if not tenant.kind.can_use(@sites[parcel]) { fail :unsuitable_parcel }
   unit = @sites[parcel].unit_to_let() else fail :no_vacant_unit
+  if @sites[parcel].is_held_for_return() { fail :held_for_return }
 
   id = @records.size
   lease = Lease { parcel, unit, rent: tenancy.rent, ends: @quarter + tenancy.quarters_left }
@@ -247,6 +249,7 @@ export fn District.set_plan(edit self, parcel: Int, plan: Plan) fails Refusal {
 }
 
 // Drops a parcel's plan, if it has one, while the old building still stands. It moves nobody.
+// Those who hold a right of return there have their offers in the next quarter.
 export fn District.call_off_plan(edit self, parcel: Int) fails Refusal {
   claim match refusal_of_calling_off(parcel, old @sites) {
     some(refusal) => fails Refusal(reason) and reason == refusal

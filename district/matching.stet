@@ -208,8 +208,11 @@ fn District.move_in(edit self, id: TenantId, parcel: ParcelId) {
   ends = @quarter + @rules.lease_quarters
   site.occupy(unit, id)
   edit record = @records[id]
-  if record.returns_to is not none { record.end_right(:given_up) }
   record.move_in(Lease { parcel, unit, rent: site.asking_rent(), ends }, @quarter)
+  if record.returns_to is some(awaited) {
+    record.end_right(:given_up)
+    @sites[awaited].holders -= 1
+  }
 }
 
 // Ends the turn of a seeker who could take none of the offers.

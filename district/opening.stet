@@ -1,4 +1,5 @@
-// Opens new buildings, and offers their units to those who hold a right of return.
+// Opens new buildings, and offers their units to those who hold a right of return. An old building
+// whose plan has been called off is offered in the same way.
 
 part of waterfront
 
@@ -18,7 +19,8 @@ spec fn had_its_offer(
     and (has_returned(before, after) or after.status == before.status)
 }
 
-// The offers are part of this step, so that no open building ever has a holder waiting for it.
+// The offers are part of this step, so that no seeker finds a building that a holder is waiting
+// for.
 fn District.open_buildings(edit self) {
   claim @records.size == old @records.size and @quarter == old @quarter
   claim has_same_protections(old @sites, @sites)
@@ -40,7 +42,7 @@ fn District.open_buildings(edit self) {
   claim offers_go_in_turn(old @records, @records, @quarter, old @sites, @sites)
 
   // This saves a pass over the tenants in most quarters.
-  if not @sites.any(site => site.is_ready(@quarter)) { return }
+  if not @sites.any(site => site.is_ready(@quarter) or site.is_held_for_return()) { return }
 
   holders = @holders_due()
   for parcel in 0..@sites.size { @sites[parcel].finish_if_ready(@quarter) }
@@ -98,7 +100,7 @@ fn District.open_buildings(edit self) {
   }
 }
 
-// Returns the holders whose buildings open now, earliest displaced first. Ties go by id.
+// Returns the holders whose buildings are open now, earliest displaced first. Ties go by id.
 fn District.holders_due(self) -> List<TenantId> {
   claim every id in result {
     id < @records.size and is_due_an_offer(@records[id], @quarter, @sites)
@@ -115,7 +117,8 @@ fn District.holders_due(self) -> List<TenantId> {
   for id, record in @records {
     invariant every j in 0..holders.size, i in 0..j { holders[i] < holders[j] }
 
-    if record.returns_to is some(parcel) and @sites[parcel].is_ready(@quarter) { holders.push(id) }
+    parcel = record.returns_to else continue
+    if @sites[parcel].is_ready(@quarter) or @sites[parcel].is_held_for_return() { holders.push(id) }
   }
 
   holders.sorted_by(id => @records[id].last_displacement().quarter)
@@ -151,6 +154,7 @@ fn offer_return(id: TenantId, edit holder: Record, edit site: Site, now: Size, r
     site.occupants == old site.occupants
   }
 
+  site.holders -= 1
   lost = holder.last_displacement().lease
   unit = site.unit_to_let() else return holder.end_right(:no_unit_left)
   rent = site.renewal_rent(lost.rent)

@@ -53,6 +53,8 @@ pub data Site {
   rise_limit: u16? = none,
   // Whether a tenant who is displaced for rebuilding now is given a right of return.
   has_right_of_return: Bool = false,
+  // How many tenants hold a right of return to it, so that no call has to read them all to tell.
+  holders: Size = 0,
   stage: Stage = :settled,
 }
 
@@ -105,6 +107,9 @@ pub fn Site.fully_let_rent(self, building: Building) -> i128 {
 pub fn Site.is_ready(self, now: Size) -> Bool {
   @stage is :under_construction(ready) and ready <= now
 }
+
+// Says whether a plan has been called off here, and its holders have yet to have their offers.
+pub fn Site.is_held_for_return(self) -> Bool { @holders > 0 and not @is_rebuilding() }
 
 pub fn Site.finish_if_ready(edit self, now: Size) {
   if @is_ready(now) {

@@ -70,16 +70,18 @@ fn District.renew_if_due(edit self, id: TenantId) {
   edit record = @records[id]
   edit site = @sites[lease.parcel]
   if record.obstacle_to_renewal(lease, site) is some(cause) {
+    is_owed = record.is_owed_a_return(site)
     record.displace(Displacement {
       tenant: id,
       quarter: @quarter,
       lease,
       appeal: site.appeal,
       cause,
-      right: if record.is_owed_a_return(site) { :held } else { :never_given },
+      right: if is_owed { :held } else { :never_given },
     })
 
     site.vacate(lease.unit)
+    if is_owed { site.holders += 1 }
   } else {
     ends = @quarter + @rules.lease_quarters
     record.status = :housed(Lease { ..lease, rent: site.renewal_rent(lease.rent), ends })

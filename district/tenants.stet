@@ -44,7 +44,8 @@ pub type Cause =
   | priced_out(Int)
   | rebuilding
 
-// What became of a displaced tenant's right to return to the parcel, once it's rebuilt.
+// What became of a displaced tenant's right to return to the parcel, once it's rebuilt or its plan
+// is called off.
 pub type Right =
   | never_given
   | held

@@ -2,9 +2,9 @@
 
 import ../district/appeal { Influence }
 import ../district/parcels { Building, Plan }
-import ../district/tenants { Lease, Move, Outcome, Status, Tenant }
+import ../district/tenants { Lease, Move, Outcome, Right, Status, Tenant }
 import ../waterfront { District, ParcelReport, Tenancy }
-import ./harbor { harbor, homes, house, household, left, play_to, promenade }
+import ./harbor { harbor, homes, house, household, left, play_to, promenade, rents_after }
 
 const the_plan = Plan {
   building: homes(12, 1500),
@@ -131,4 +131,71 @@ test "the old building keeps its appeal and its protections" {
     expect district.displacements().map(entry => (entry.quarter, entry.cause))
       == [(4, :priced_out(2520))]
   }
+}
+
+// The six, with the right of return and a 5% limit. The promenade has put the asking rent beyond
+// their budgets, and by the end of quarter 4 households 1, 5, 2 and 3 hold rights.
+fn the_six_with_rights() -> District {
+  var district = the_six()
+  district.set_right_of_return(0, true)
+  district.set_rise_limit(0, 5)
+  district.add_work(promenade)
+  district
+}
+
+fn rights(district: District) -> List<Right> { district.displacements().map(entry => entry.right) }
+
+test "holders return to the old building in the next quarter, even if it's planned again" {
+  var district = the_six_with_rights()
+  call_off_after(edit district, 4)
+  if each(false, true) { district.set_plan(0, the_plan) }
+  if each(false, true) { district.set_right_of_return(0, false) }
+  expect play_to(edit district, 5) == [
+    housed(0, 9, rent: 1102),
+    housed(1, 9, rent: 1050),
+    housed(3, 9, rent: 1050),
+    housed(5, 9, rent: 1050),
+    housed(4, 9, rent: 1102),
+    housed(2, 9, rent: 1050),
+  ]
+  expect rights(district) == List.filled(4, :used)
+}
+
+test "neither a resident nor a seeker who has searched longer goes before a holder" {
+  var district = the_six_with_rights()
+  _ = play_to(edit district, 1)
+  seeker = district.add_seeker(household(5000))
+  district.set_right_of_return(0, false)
+  _ = play_to(edit district, 2)
+  district.set_right_of_return(0, true)
+  call_off_after(edit district, 3)
+
+  // Three units are vacant, and only household 2 holds a right.
+  tenancy = Tenancy { parcel: 0, rent: 1000, quarters_left: 4 }
+  expect district.add_resident(household(1300), tenancy) fails :held_for_return
+  tenants = play_to(edit district, 4)
+  expect tenants[2] == housed(1, 8, rent: 1050) and tenants[seeker] == housed(2, 8, rent: 1400)
+  id = district.add_resident(household(1300), tenancy)
+  expect district.tenants()[id] == housed(5, 8)
+}
+
+test "an offer in the old building may be too dear, which ends the right" {
+  var district = the_six_with_rights()
+  call_off_after(edit district, 4)
+  district.set_rise_limit(0, none)
+  tenants = play_to(edit district, 5)
+  expect rights(district)[..4] == List.filled(4, Right.too_dear(1400))
+  expect tenants[1] == left(5, :nothing_affordable(1400)) and tenants[3] == :searching(2)
+}
+
+test "a right that has been given up holds no unit back" {
+  var district = harbor([homes(2, 1000), homes(1, 1000)])
+  district.set_plan(0, the_plan)
+  district.set_right_of_return(0, true)
+  house(edit district, household(1300), rent: 1000, until: 2)
+  house(edit district, household(1300), rent: 900, until: 9)
+  call_off_after(edit district, 2)
+  expect rights(district) == [:given_up]
+  house(edit district, household(1300), rent: 800, until: 4)
+  expect rents_after(edit district, 3) == [1000, 900, 800]
 }
