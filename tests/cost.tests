@@ -74,6 +74,42 @@ test "a whole city returns within the same limit on work as it leaves" {
   expect in_linear_time(20_000, () => rebuilt_city(parcels, is_protected: true)).housed == 20_000
 }
 
+// Half of each building is displaced with a right of return before its plan is called off.
+fn reprieved_city(parcels: Int) -> Summary {
+  units = u16(20_000 / parcels)
+  var district = homes(parcels, units)
+  tenant = Tenant { kind: :household, budget: 1200 }
+  for id in 0..20_000 {
+    quarters_left: u16 = if id < 10_000 { 2 } else { 3 }
+    _ = district.add_resident(tenant, Tenancy { parcel: id % parcels, rent: 1000, quarters_left })
+  }
+
+  building = Building { use: :homes, units, base_rent: 1500 }
+  influence = Influence { lift: 0, reach: 0 }
+  for parcel in 0..parcels {
+    district.set_plan(parcel, Plan { building, cost: 0, quarters: 2, influence })
+    district.set_right_of_return(parcel, true)
+  }
+
+  for _ in 0..2 { _ = district.advance() }
+  expect district.summary().searching == 10_000
+  for parcel in 0..parcels {
+    district.call_off_plan(parcel)
+    expect district.add_resident(tenant, Tenancy {
+      parcel,
+      rent: 1000,
+      quarters_left: 1,
+    }) fails :held_for_return
+  }
+
+  district.advance()
+}
+
+test "calling off every plan in a city doesn't stall it" {
+  parcels = each(1, 10_000)
+  expect in_linear_time(20_000, () => reprieved_city(parcels)).housed == 20_000
+}
+
 test "a promenade that prices out a whole city doesn't stall it" {
   expect in_linear_time(20_000, emptied_city)
     == Summary { quarter: 4, housed: 0, searching: 0, left: 20_000, vacant_units: 20_000 }

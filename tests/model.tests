@@ -75,19 +75,15 @@ fn suits(parcel: Parcel, kind: Kind) -> Bool {
 
 fn Model.advance(edit self) {
   @now += 1
-  var opened = List<Int>()
   for parcel in 0..@parcels.size {
-    if @stages[parcel] == :under_construction(@now) {
-      @stages[parcel] = :settled
-      opened.push(parcel)
-    }
+    if @stages[parcel] == :under_construction(@now) { @stages[parcel] = :settled }
   }
 
   for id in 0..@tenants.size { @renew(id) }
 
   // The history is already by quarter and then by tenant.
   for at in 0..@history.size {
-    if @history[at].right == :held and opened.has(@history[at].lease.parcel) { @offer(at) }
+    if @is_due_an_offer(@history[at]) { @offer(at) }
   }
 
   before = copy @statuses
@@ -124,6 +120,11 @@ fn Model.renew(edit self, id: Int) {
   } else {
     @statuses[id] = :housed(Lease { ..lease, rent, ends: @now + @rules.lease_quarters })
   }
+}
+
+// Either the new building has just opened, or the plan has been called off.
+fn Model.is_due_an_offer(self, entry: Displacement) -> Bool {
+  entry.right == :held and @stages[entry.lease.parcel] is :settled | :planned(_)
 }
 
 fn Model.offer(edit self, at: Int) {
@@ -230,10 +231,15 @@ fn any_influence(edit rng: random.Rng) -> Influence {
 }
 
 // Makes one call on both, with arguments that the district has to accept unless the model refuses.
-fn take_any_step(edit district: District, edit model: Model, edit rng: random.Rng) {
+fn take_any_step(
+  edit district: District,
+  edit model: Model,
+  calls_off: Bool,
+  edit rng: random.Rng,
+) {
   parcel = rng.below(model.parcels.size)
   tenant = Tenant { kind: Kind.all[rng.below(3)], budget: any_money(edit rng) }
-  match rng.below(14) {
+  match rng.below(if calls_off { 16 } else { 14 }) {
     0 | 1 => {
       expect district.add_seeker(tenant) == model.tenants.size
       model.tenants.push(tenant)
@@ -243,6 +249,10 @@ fn take_any_step(edit district: District, edit model: Model, edit rng: random.Rn
       tenancy = Tenancy { parcel, rent: any_money(edit rng), quarters_left: u16(rng.between(1, 4)) }
       if not suits(model.parcels[parcel], tenant.kind) {
         expect district.add_resident(tenant, tenancy) fails :unsuitable_parcel
+      } else if model.history.any(
+        entry => entry.lease.parcel == parcel and model.is_due_an_offer(entry)
+      ) {
+        expect district.add_resident(tenant, tenancy) fails :held_for_return
       } else if model.free_unit(parcel) is some(unit) {
         expect district.add_resident(tenant, tenancy) == model.tenants.size
         ends = model.now + tenancy.quarters_left
@@ -287,6 +297,12 @@ fn take_any_step(edit district: District, edit model: Model, edit rng: random.Rn
       is_on = rng.chance(0.75)
       district.set_right_of_return(parcel, is_on)
       model.gives_rights[parcel] = is_on
+    }
+    14 | 15 => if model.stages[parcel] is :under_construction(_) {
+      expect district.call_off_plan(parcel) fails :already_demolished
+    } else {
+      district.call_off_plan(parcel)
+      model.stages[parcel] = :settled
     }
     else => {
       model.advance()
@@ -347,7 +363,11 @@ fn prepare_rebuilding(
 
 // Checks a generated district after every call, and returns its history. Calls alone seldom lead
 // to a contested return, so a share of the parcels can start out ready for one.
-fn compare_with_model(seed: u64, share_prepared: F64) -> List<Displacement> {
+fn compare_with_model(
+  seed: u64,
+  share_prepared: F64,
+  calls_off: Bool = false,
+) -> List<Displacement> {
   var rng = random.new(seed)
   rules = Rules {
     lease_quarters: u16(rng.between(1, 4)),
@@ -378,7 +398,7 @@ fn compare_with_model(seed: u64, share_prepared: F64) -> List<Displacement> {
   }
 
   for _ in 0..100 {
-    take_any_step(edit district, edit model, edit rng)
+    take_any_step(edit district, edit model, calls_off, edit rng)
     expect district.tenants() == model.statuses
     expect district.displacements() == model.history
     expect district.parcels() == List.filled_by(parcels.size, parcel => model.report(parcel))
@@ -405,4 +425,8 @@ test "those districts show everything that can become of a right" {
     each(Right.never_given, Right.held, Right.used, Right.given_up, Right.no_unit_left)
   )
   expect rights.any(right => right is :too_dear(_))
+}
+
+test "it agrees when plans are called off, with and without holders waiting" (seed: u64) {
+  _ = compare_with_model(seed, share_prepared: each(0.0, 0.8), calls_off: true)
 }
