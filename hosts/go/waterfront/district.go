@@ -163,6 +163,15 @@ func (d *District) SetPlan(parcel ParcelID, plan Plan) error {
 	})
 }
 
+// CallOffPlan drops a parcel's plan, if it has one, while the old building still stands. It moves
+// nobody. Those who hold a right of return there have their offers in the next quarter, and until
+// then AddResident is refused there with ErrHeldForReturn.
+func (d *District) CallOffPlan(parcel ParcelID) error {
+	return d.callOrRefuse(func(result *C.waterfront_NothingOrRefusal) tryStatus {
+		return C.waterfront_try_District_call_off_plan(d.heap, d.handle, C.int64_t(parcel), result)
+	})
+}
+
 // Advance plays the next quarter.
 func (d *District) Advance() (Summary, error) {
 	var result C.waterfront_Summary

@@ -245,3 +245,33 @@ func TestTheHistorySaysWhatBecameOfEachRight(t *testing.T) {
 	wantEqual(t, afterTwoQuarters(), []fate{{GivenUp, 0}, {TooDear, 1050}, {Used, 0}, {NoUnitLeft, 0}, {NeverGiven, 0}})
 	wantEqual[Outcome](t, must(d.Displacements())[2].Outcome, Rehoused{Quarter: 4, Lease: Lease{0, 0, 1050, 8}})
 }
+
+func TestAPlanIsCalledOffWhileTheOldBuildingStands(t *testing.T) {
+	d := newDistrict(t, homes(0, 3, 1000), homes(0, 0, 1000))
+	holder := must(d.AddResident(Tenant{Household, 1000}, Tenancy{0, 1000, 2}))
+	must(d.AddResident(Tenant{Household, 1000}, Tenancy{0, 900, 9}))
+	wantError(t, d.SetRightOfReturn(0), nil)
+	for parcel := range ParcelID(2) {
+		wantError(t, d.SetPlan(parcel, Plan{Building: Building{Homes, 12, 1500}, Quarters: 6}), nil)
+	}
+	must(d.Advance())
+	must(d.Advance())
+	wantEqual(t, must(d.Parcels())[0].Stage, Clearing)
+
+	wantError(t, d.CallOffPlan(1), ErrAlreadyDemolished)
+	wantError(t, d.CallOffPlan(2), ErrUnknownParcel)
+	wantError(t, d.CallOffPlan(-1), ErrUnknownParcel)
+	for range 2 {
+		wantError(t, d.CallOffPlan(0), nil)
+		wantEqual(t, must(d.Parcels()), []ParcelReport{
+			{Stage: Settled, Units: 3, Occupied: 1, RentRoll: 900, AskingRent: 1000, HasRightOfReturn: true},
+			{Stage: UnderConstruction, Opens: 7, AskingRent: 1500},
+		})
+	}
+
+	_, err := d.AddResident(Tenant{Household, 1000}, Tenancy{0, 1000, 4})
+	wantError(t, err, ErrHeldForReturn)
+	must(d.Advance())
+	wantEqual[Status](t, must(d.Tenants())[holder], Housed{Lease{0, 0, 1000, 7}})
+	must(d.AddResident(Tenant{Household, 1000}, Tenancy{0, 1000, 4}))
+}

@@ -23,6 +23,8 @@ var (
 	ErrUnsuitableParcel  = errors.New("waterfront: this kind of tenant can't use the parcel")
 	ErrNoVacantUnit      = errors.New("waterfront: the parcel has no unit to let")
 	ErrAlreadyRebuilding = errors.New("waterfront: the parcel is already being rebuilt")
+	ErrAlreadyDemolished = errors.New("waterfront: the parcel is under construction, and its old building is gone")
+	ErrHeldForReturn     = errors.New("waterfront: those with a right of return to the parcel have their offers first, in the next quarter")
 )
 
 // refusalFromC reads the union of a result that has failed.
@@ -38,6 +40,10 @@ func refusalFromC(payload unsafe.Pointer) error {
 		return ErrNoVacantUnit
 	case C.waterfront_Refusal_already_rebuilding:
 		return ErrAlreadyRebuilding
+	case C.waterfront_Refusal_already_demolished:
+		return ErrAlreadyDemolished
+	case C.waterfront_Refusal_held_for_return:
+		return ErrHeldForReturn
 	}
 	panic("waterfront: the wrapper doesn't know this refusal")
 }

@@ -34,7 +34,8 @@ func displacementFromC(d *C.waterfront_Displacement) Displacement {
 	return entry
 }
 
-// A Right says what became of a displaced tenant's right to return to the parcel, once it's rebuilt.
+// A Right says what became of a displaced tenant's right to return to the parcel, once it's rebuilt
+// or its plan is called off.
 type Right uint8
 
 const (

@@ -145,6 +145,31 @@ func TestALargeDistrictIsRebuiltAndEveryoneReturns(t *testing.T) {
 	}
 }
 
+// The work is counted in tests/cost.tests too.
+func TestEveryPlanInALargeDistrictIsCalledOffAndEveryoneReturns(t *testing.T) {
+	for _, size := range []struct{ parcels, units int }{{10_000, 19}, {3, math.MaxUint16}} {
+		d := newDistrict(t, slices.Repeat([]Parcel{homes(0, uint16(size.units), 1000)}, size.parcels)...)
+		tenants := size.parcels * size.units
+		for id := range tenants {
+			must(d.AddResident(Tenant{Household, 1200}, Tenancy{ParcelID(id / size.units), 1000, uint16(2 + id%4)}))
+		}
+		for parcel := range ParcelID(size.parcels) {
+			wantError(t, d.SetPlan(parcel, Plan{Building: Building{Homes, uint16(size.units), 1500}, Quarters: 6}), nil)
+			wantError(t, d.SetRightOfReturn(parcel), nil)
+		}
+		for range 4 {
+			must(d.Advance())
+		}
+		wantEqual(t, must(d.Summary()).Housed, tenants/4)
+		for parcel := range ParcelID(size.parcels) {
+			wantError(t, d.CallOffPlan(parcel), nil)
+		}
+		for quarter := 5; quarter <= 40; quarter++ {
+			wantEqual(t, must(d.Advance()), Summary{Quarter: quarter, Housed: tenants})
+		}
+	}
+}
+
 // Plays ten years in a district the size of a city, and checks the rules on what Go is given.
 func TestALargeDistrictKeepsTheRules(t *testing.T) {
 	const side, units = 100, 20

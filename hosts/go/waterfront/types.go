@@ -121,7 +121,7 @@ func (p Plan) toC() C.waterfront_Plan {
 type Stage uint8
 
 const (
-	Settled           Stage = C.waterfront_Stage_settled  // there's no plan, or it has been carried out
+	Settled           Stage = C.waterfront_Stage_settled  // there's no plan, or it has been carried out or called off
 	Planned           Stage = C.waterfront_Stage_planned  // its plan doesn't pay yet
 	Clearing          Stage = C.waterfront_Stage_clearing // its leases are running out
 	UnderConstruction Stage = C.waterfront_Stage_under_construction
