@@ -40,7 +40,8 @@ pub type District {
   claim every id, record in @records { history_is_in_order(id, record, @quarter) }
   claim every record in @records { searches_while_it_holds_a_right(record) }
   claim every record in @records { knows_its_right(record) }
-  claim every record in @records { awaits_its_building(record, @sites) }
+  claim every record in @records { can_use_its_building(record, @sites) }
+  claim every parcel, site in @sites { knows_its_holders(parcel, site, @records) }
   claim every site in @sites { has_its_units(site) }
   claim every site in @sites { knows_its_first_vacancy(site) }
   claim every pub method { has_same_map(old @sites, @sites) }
@@ -72,11 +73,14 @@ pub type District {
         and builds_only_what_was_planned(before, @sites[parcel])
     }
   }
-  // Not even the caller can put a new tenant in a building that's being cleared.
+  // Not even the caller can put a new tenant in a building that's being cleared, or that a holder
+  // is waiting for.
   claim every pub method {
     every id, record in @records {
       if id >= old @records.size and record.status is :housed(lease) {
-        lease.parcel < old @sites.size and (old @sites)[lease.parcel].stage is not :clearing(_)
+        lease.parcel < old @sites.size
+          and (old @sites)[lease.parcel].stage is not :clearing(_)
+          and not is_awaited(lease.parcel, old @records)
       }
     }
   }
@@ -152,7 +156,7 @@ export fn District.add_seeker(edit self, tenant: Tenant) -> TenantId {
 // or the cap.
 export fn District.add_resident(edit self, tenant: Tenant, tenancy: Tenancy) -> TenantId
     fails Refusal {
-  claim match refusal_of_resident(tenant.kind, tenancy, old @sites) {
+  claim match refusal_of_resident(tenant.kind, tenancy, old @sites, old @records) {
     some(refusal) => fails Refusal(reason) and reason == refusal
     none => succeeds
   }
@@ -299,7 +303,9 @@ export fn District.advance(edit self) -> Summary {
     the_limit_holds(id, old self, self)
   }
 
-  // Each holder of a right of return has one offer, in the quarter that its building opens.
+  // Each holder of a right of return has one offer, in the quarter that its building opens, or the
+  // first after its plan is called off.
+  claim every record in @records { awaits_its_building(record, @sites) }
   claim every id, before in old @records {
     if is_due_an_offer(before, @quarter, old @sites) {
       answers_its_offer(before, @records[id], @quarter, old @sites, @sites)

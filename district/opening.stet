@@ -39,6 +39,7 @@ fn District.open_buildings(edit self) {
     }
   }
 
+  claim every record in @records { awaits_its_building(record, @sites) }
   claim offers_go_in_turn(old @records, @records, @quarter, old @sites, @sites)
 
   // This saves a pass over the tenants in most quarters.
@@ -57,23 +58,25 @@ fn District.open_buildings(edit self) {
 
     // A later offer changes nothing for those who went before.
     invariant every done in holders[..turn] {
-      is_offered_in_turn(done, old @records, @records, @sites)
+      is_offered_in_turn(done, old @records, @records, old @sites, @sites)
     }
 
     parcel = @records[id].last_displacement().lease.parcel
     prove identical(@records[id], (old @records)[id])
     prove is_due_an_offer(@records[id], @quarter, old @sites)
 
-    // The building is new, so whoever is in it has just returned.
+    // Whoever is in the building never lost its unit, or has just returned.
     prove every occupant in @sites[parcel].occupants {
       if occupant is some(other) {
-        holders[..turn].has(other) and last_right(@records[other]) is :used
+        keeps_its_unit((old @records)[other], @records[other])
+          or (holders[..turn].has(other) and last_right(@records[other]) is :used)
       }
     }
 
     prove every done in holders[..turn] { is_offered_before(done, id, old @records) }
     spec lost = @records[id].last_displacement().lease
     prove renewal_in(@sites[parcel], lost.rent) == rent_renewed(lost, old @sites, old @sites)
+    prove @sites[parcel].occupants.size == (old @sites)[parcel].building.units
     spec records = @records
     spec sites = @sites
     offer_return(id, edit @records[id], edit @sites[parcel], @quarter, @rules)
@@ -86,6 +89,7 @@ fn District.open_buildings(edit self) {
       parcel,
       holders[..turn],
       old @records,
+      old @sites,
       records,
       sites,
       @records,
@@ -140,7 +144,7 @@ fn offer_return(id: TenantId, edit holder: Record, edit site: Site, now: Size, r
     }
   }
 
-  claim site.occupants.size == old site.occupants.size
+  claim site.occupants.size == old site.occupants.size and site.holders == old site.holders - 1
   claim if not site.is_rebuilding() {
     (last_right(holder) is :no_unit_left) == (old site.first_vacant == site.occupants.size)
   }

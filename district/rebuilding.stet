@@ -17,6 +17,7 @@ spec fn is_rebuilt_by_the_rules(before: Site, after: Site, now: Int, rules: Rule
 
 fn District.start_rebuilding(edit self) {
   proved require every site in @sites { not is_due_to_open(site, @quarter) }
+  proved require every record in @records { awaits_its_building(record, @sites) }
   claim identical(@records, old @records) and @quarter == old @quarter
   claim every parcel, before in old @sites {
     is_rebuilt_by_the_rules(before, @sites[parcel], @quarter, @rules)
@@ -39,6 +40,7 @@ fn District.start_rebuilding(edit self) {
 
 fn District.rebuild(edit self, parcel: ParcelId) {
   proved require parcel < @sites.size and not is_due_to_open(@sites[parcel], @quarter)
+  proved require every record in @records { awaits_its_building(record, @sites) }
   claim identical(@records, old @records) and @quarter == old @quarter
   claim every other, before in old @sites { other == parcel or identical(@sites[other], before) }
   claim is_rebuilt_by_the_rules((old @sites)[parcel], @sites[parcel], @quarter, @rules)
@@ -49,6 +51,8 @@ fn District.rebuild(edit self, parcel: ParcelId) {
 }
 
 fn District.give_notice_if_worthwhile(edit self, parcel: ParcelId) {
+  proved require every record in @records { awaits_its_building(record, @sites) }
+
   :planned(plan) = @sites[parcel].stage else return
   site = @sites[parcel]
   gain = site.fully_let_rent(plan.building) - site.fully_let_rent(site.building)

@@ -2,11 +2,17 @@
 
 part of waterfront
 
-spec fn refusal_of_resident(kind: Kind, tenancy: Tenancy, sites: [Site]) -> Refusal? {
+spec fn refusal_of_resident(
+  kind: Kind,
+  tenancy: Tenancy,
+  sites: [Site],
+  records: [Record],
+) -> Refusal? {
   if not 0 <= tenancy.parcel < sites.size { return :unknown_parcel }
   if tenancy.quarters_left == 0 { return :zero_quarters }
   if not suits(kind, sites[tenancy.parcel]) { return :unsuitable_parcel }
   if not is_to_let(sites[tenancy.parcel]) { return :no_vacant_unit }
+  if is_awaited(tenancy.parcel, records) { return :held_for_return }
   none
 }
 

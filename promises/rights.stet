@@ -32,21 +32,39 @@ spec fn knows_its_right(record: Record) -> Bool {
   }
 }
 
-// A right is to a building that's yet to open, and that its holder can use.
-spec fn awaits_its_building(record: Record, sites: [Site]) -> Bool {
-  parcel = record.returns_to else return true
-  parcel < sites.size and match sites[parcel].stage {
-    :clearing(plan) => would_suit(record.kind, plan.building, sites[parcel])
-    :under_construction(_) => suits(record.kind, sites[parcel])
-    :settled | :planned(_) => false
+spec fn knows_its_holders(parcel: Int, site: Site, records: [Record]) -> Bool {
+  site.holders == records.count(record => record.returns_to is some(own) and own == parcel)
+}
+
+spec fn is_awaited(parcel: Int, records: [Record]) -> Bool {
+  any record in records {
+    held_right(record) is some(loss) and loss.lease.parcel == parcel
   }
 }
 
-// Says whether a tenant holds a right to a building that opens in the quarter `now`.
+// A holder can use the building that it will be offered, whether or not the plan is called off.
+spec fn can_use_its_building(record: Record, sites: [Site]) -> Bool {
+  parcel = record.returns_to else return true
+  parcel < sites.size
+    and suits(record.kind, sites[parcel])
+    and if sites[parcel].stage is :clearing(plan) {
+      would_suit(record.kind, plan.building, sites[parcel])
+    }
+}
+
+// A right is to a building that's yet to open. That's so after every quarter, and until a plan is
+// called off.
+spec fn awaits_its_building(record: Record, sites: [Site]) -> Bool {
+  parcel = record.returns_to else return true
+  parcel < sites.size and sites[parcel].stage is :clearing(_) | :under_construction(_)
+}
+
+// Says whether a tenant holds a right to a building that's open in the quarter `now`. Either it's
+// new, or its plan has just been called off.
 spec fn is_due_an_offer(record: Record, now: Int, sites: [Site]) -> Bool {
   held_right(record) is some(loss)
     and loss.lease.parcel < sites.size
-    and is_due_to_open(sites[loss.lease.parcel], now)
+    and is_open(sites[loss.lease.parcel], now)
 }
 
 // A holder's one offer ends its right. It returns if there's a unit and it can pay the rent.
@@ -100,8 +118,14 @@ spec fn is_offered_before(other: Int, id: Int, records: [Record]) -> Bool {
     and (theirs.quarter < own.quarter or (theirs.quarter == own.quarter and other < id))
 }
 
-// Says whether a unit went to a holder who returned before this one's offer.
-spec fn went_to_an_earlier_holder(
+// Only an old building can have such tenants when its offers are made.
+spec fn keeps_its_unit(before: Record, after: Record) -> Bool {
+  before.status is :housed(_) and after.history.size == before.history.size
+}
+
+// Says whether a unit was kept by its tenant, or went to a holder whose offer came before this
+// one's.
+spec fn is_taken_before_offer(
   unit: Int,
   site: Site,
   id: Int,
@@ -110,27 +134,30 @@ spec fn went_to_an_earlier_holder(
 ) -> Bool {
   0 <= unit < site.occupants.size
     and site.occupants[unit] is some(other)
-    and other < after.size
-    and is_offered_before(other, id, before)
-    and last_right(after[other]) is :used
+    and other < min(before.size, after.size)
+    and (keeps_its_unit(before[other], after[other])
+      or (is_offered_before(other, id, before) and last_right(after[other]) is :used))
 }
 
-// A holder is offered the lowest unit that earlier holders have left, if they've left any.
-spec fn is_offered_in_turn(id: Int, before: [Record], after: [Record], end: [Site]) -> Bool {
+// A holder is offered the lowest unit that sitting tenants and earlier holders have left, if any.
+spec fn is_offered_in_turn(
+  id: Int,
+  before: [Record],
+  after: [Record],
+  start: [Site],
+  end: [Site],
+) -> Bool {
   if not (0 <= id < before.size and id < after.size) { return false }
   loss = held_right(before[id]) else return false
-  if loss.lease.parcel >= end.size { return false }
+  if loss.lease.parcel >= min(start.size, end.size) { return false }
+  units = Int(start[loss.lease.parcel].building.units)
   site = end[loss.lease.parcel]
   if after[id].status is :housed(lease) and last_right(after[id]) is :used {
-    every unit in 0..lease.unit { went_to_an_earlier_holder(unit, site, id, before, after) }
+    every unit in 0..lease.unit { is_taken_before_offer(unit, site, id, before, after) }
   } else if last_right(after[id]) is :no_unit_left {
-    every unit in 0..Int(site.building.units) {
-      went_to_an_earlier_holder(unit, site, id, before, after)
-    }
+    every unit in 0..units { is_taken_before_offer(unit, site, id, before, after) }
   } else {
-    any unit in 0..Int(site.building.units) {
-      not went_to_an_earlier_holder(unit, site, id, before, after)
-    }
+    any unit in 0..units { not is_taken_before_offer(unit, site, id, before, after) }
   }
 }
 
@@ -142,11 +169,11 @@ spec fn offers_go_in_turn(
   end: [Site],
 ) -> Bool {
   every id, record in before {
-    if is_due_an_offer(record, now, start) { is_offered_in_turn(id, before, after, end) }
+    if is_due_an_offer(record, now, start) { is_offered_in_turn(id, before, after, start, end) }
   }
 }
 
-// Whoever signs for a unit in a holder's building, with no right to it, comes after the holder's
+// Whoever moves into a unit in a holder's building, with no right to it, comes after the holder's
 // offer: the holder has a lower unit there, or couldn't pay.
 spec fn nobody_goes_before(id: Int, before: [Record], after: [Record]) -> Bool {
   if not 0 <= id < before.size or after.size != before.size { return false }
@@ -154,7 +181,7 @@ spec fn nobody_goes_before(id: Int, before: [Record], after: [Record]) -> Bool {
   every other, record in after {
     if record.status is :housed(theirs)
         and theirs.parcel == loss.lease.parcel
-        and record.status != before[other].status
+        and not keeps_its_unit(before[other], record)
         and held_right(before[other])?.lease.parcel != some(theirs.parcel) {
       last_right(after[id]) is :too_dear(_)
         or (after[id].status is :housed(own)

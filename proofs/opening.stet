@@ -51,31 +51,39 @@ proof fn an_offer_goes_in_turn(
   parcel: ParcelId,
   done: [TenantId],
   start: [Record],
+  start_sites: [Site],
   records: [Record],
   sites: [Site],
   new_records: [Record],
   new_sites: [Site],
 ) {
   require is_one_offer(id, parcel, records, sites, new_records, new_sites),
-    start.size == records.size
+    start.size == records.size,
+    start_sites.size == sites.size
+  require start[id].status is :searching(_)
   require held_right(start[id]) is some(loss) and loss.lease.parcel == parcel
-  require sites[parcel].occupants.size == sites[parcel].building.units
+  require sites[parcel].occupants.size == start_sites[parcel].building.units
   require every occupant in sites[parcel].occupants {
     if occupant is some(other) {
-      is_offered_before(other, id, start) and last_right(records[other]) is :used
+      other < records.size
+        and (keeps_its_unit(start[other], records[other])
+          or (is_offered_before(other, id, start) and last_right(records[other]) is :used))
     }
   }
 
   require every other in done {
-    is_offered_before(other, id, start) and is_offered_in_turn(other, start, records, sites)
+    is_offered_before(other, id, start)
+      and is_offered_in_turn(other, start, records, start_sites, sites)
   }
 
   require (last_right(new_records[id]) is :no_unit_left)
     == (sites[parcel].first_vacant == sites[parcel].occupants.size)
   require (last_right(new_records[id]) is :used) == (new_records[id].status is :housed(_))
 
-  claim is_offered_in_turn(id, start, new_records, new_sites)
-  claim every other in done { is_offered_in_turn(other, start, new_records, new_sites) }
+  claim is_offered_in_turn(id, start, new_records, start_sites, new_sites)
+  claim every other in done {
+    is_offered_in_turn(other, start, new_records, start_sites, new_sites)
+  }
 }
 
 // Who returned, and to which unit, can be read from the district before and after the whole
@@ -95,9 +103,13 @@ proof fn offers_show_at_the_end(
     opened.sites.size == start.sites.size,
     end.sites.size == start.sites.size
   require every parcel, site in start.sites {
-    renewed.sites[parcel].stage == site.stage
-      and if is_due_to_open(site, now) {
-        end.sites[parcel].building == opened.sites[parcel].building
+    renewed.sites[parcel].stage == site.stage and renewed.sites[parcel].building == site.building
+  }
+
+  require every id, record in renewed.records {
+    (record.status is :housed(_)) == keeps_its_unit(start.records[id], end.records[id])
+      and if record.status is :housed(_) {
+        identical(opened.records[id], record) and identical(end.records[id], record)
       }
   }
 
@@ -133,13 +145,13 @@ proof fn offers_show_at_the_end(
 
   prove every id, record in start.records {
     if is_due_an_offer(record, now, start.sites) {
-      is_offered_in_turn(id, start.records, end.records, end.sites)
+      is_offered_in_turn(id, start.records, end.records, start.sites, end.sites)
     }
   } by {
     prove every parcel, site in opened.sites {
       every unit: Int {
-        went_to_an_earlier_holder(unit, end.sites[parcel], id, start.records, end.records)
-          == went_to_an_earlier_holder(unit, site, id, renewed.records, opened.records)
+        is_taken_before_offer(unit, end.sites[parcel], id, start.records, end.records)
+          == is_taken_before_offer(unit, site, id, renewed.records, opened.records)
       }
     }
   }

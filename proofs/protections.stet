@@ -8,7 +8,10 @@ spec fn follows_the_rules(start: District, end: District) -> Bool {
   end.records.size == start.records.size
     and end.sites.size == start.sites.size
     and offers_go_in_turn(start.records, end.records, now, start.sites, end.sites)
-    and every parcel, site in start.sites { builds_on_time(site, end.sites[parcel], now) }
+    and every parcel, site in start.sites {
+      builds_on_time(site, end.sites[parcel], now)
+        and builds_only_what_was_planned(site, end.sites[parcel])
+    }
     and every id, before in start.records {
       after = end.records[id]
       is_treated_fairly(id, before, after, now, start.sites)
