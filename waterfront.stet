@@ -73,6 +73,14 @@ pub type District {
         and builds_only_what_was_planned(before, @sites[parcel])
     }
   }
+  // A plan that's called off leaves its parcel settled. From then until it's planned again, its
+  // building stands and nobody is put out of it for rebuilding.
+  claim every pub method except [set_plan] {
+    every parcel, before in old @sites { stays_settled(before, @sites[parcel]) }
+  }
+  claim every pub method {
+    every id, before in old @records { is_spared_where_settled(before, @records[id], old @sites) }
+  }
   // Not even the caller can put a new tenant in a building that's being cleared, or that a holder
   // is waiting for.
   claim every pub method {

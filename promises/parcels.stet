@@ -114,6 +114,12 @@ spec fn builds_only_what_was_planned(before: Site, after: Site) -> Bool {
   }
 }
 
+spec fn stays_settled(before: Site, after: Site) -> Bool {
+  if before.stage is :settled {
+    after.stage is :settled and after.building == before.building
+  }
+}
+
 spec fn has_plan(site: Site, plan: Plan) -> Bool {
   site.stage is :planned(own) | :clearing(own) and own == plan
 }

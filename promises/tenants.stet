@@ -74,6 +74,14 @@ spec fn is_told_why(id: Int, before: Record, after: Record, now: Int, sites: [Si
   }
 }
 
+spec fn is_spared_where_settled(before: Record, after: Record, sites: [Site]) -> Bool {
+  every at, entry in after.history {
+    if at >= before.history.size and entry.cause is :rebuilding {
+      entry.lease.parcel < sites.size and sites[entry.lease.parcel].stage is not :settled
+    }
+  }
+}
+
 // This and those below compare one tenant at the start and the end of the quarter `now`.
 spec fn is_renewed_or_told_why(
   before: Record,
