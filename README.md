@@ -75,6 +75,7 @@ func check(err error) {
 | `New`, `Close` | Make a district at quarter 0, and free it. Its parcels are fixed. |
 | `AddResident`, `AddSeeker` | Add a tenant who has a lease, or one who is looking. |
 | `AddWork`, `SetPlan` | Schedule a public work, or say what an owner would build. |
+| `CallOffPlan` | Drops a parcel's plan, while the old building still stands. |
 | `SetCap`, `LiftCap` | Start or end a parcel's cap on rents. |
 | `SetRiseLimit`, `LiftRiseLimit` | Start or end its limit on how far one renewal may raise a rent, from 0 to 65,535 percent. |
 | `SetRightOfReturn`, `LiftRightOfReturn` | Start or stop giving a right of return to those whom its rebuilding displaces. |
@@ -89,7 +90,7 @@ Money is in whole units of your currency, rents and budgets are for one quarter,
 
 1. **Appeal.** Buildings and public works that are due open. Each adds `lift × (reach − distance) / reach` to the appeal of the parcels within its reach, with the distance and the result rounded toward zero. A parcel's *asking rent* is `base rent × (100 + appeal) / 100`, rounded down, but never below 0 or above its cap.
 2. **Renewal.** A lease that ends is renewed at its *renewal rent*. That's the asking rent, or under a rise limit, the lower of that and `old rent × (100 + limit) / 100`, rounded down. If the parcel is being cleared, or that rent is over the tenant's budget, the tenant is displaced and starts searching at once. One that's displaced for rebuilding is given a *right of return* if that protection is on then, and its kind can use the planned building. Lifting the protection takes away no right.
-3. **Return.** Those who hold a right to a building that has just opened get one offer each, earliest displaced first and then by id. It's the lowest vacant unit, for the usual term, at the renewal rent of the lost lease under today's limit and cap. A holder who can pay takes it, whatever else is to let. If no unit is left, or else the rent is over its budget, the right ends, and the tenant takes its turn in the next step.
+3. **Return.** Those who hold a right to a building that has just opened, or whose plan has just been called off, get one offer each, earliest displaced first and then by id. It's the lowest vacant unit, for the usual term, at the renewal rent of the lost lease under today's limit and cap. A holder who can pay takes it, whatever else is to let. If no unit is left, or else the rent is over its budget, the right ends, and the tenant takes its turn in the next step.
 4. **Matching.** Seekers take turns, longest search first and then by id. Each takes the most appealing vacancy that it can use and afford, at the asking rent, with ties going to the cheapest and then by id. Households need homes, workshops need workspace, and boatyards need workspace with water access. A seeker who finds nothing tries for `Patience` more quarters, and then leaves for good. A holder searches like anyone else, and gives up its right if it takes a unit. But it doesn't leave while it holds the right, and its quarters of searching go on counting.
 5. **Rebuilding.** A plan's *gain* is the new building's rent less the standing building's, both fully let, at today's appeal and under today's cap. Each unit's rent is rounded as an asking rent is, and an empty lot earns nothing. If the gain is above zero, and a year of it is at least `RequiredReturn` percent of the cost, the parcel starts *clearing*: no lease is signed or renewed. Once it's empty, which may be at once, construction starts.
 
@@ -102,6 +103,13 @@ These formulas are invented, and haven't been fitted to a real city.
 A district of 10,000 parcels and 190,000 tenants plays ten years in under a second, even if a promenade prices them all out. The time grows about as fast as the district does, except that each work or new building that opens visits every parcel. Opening 10,000 of them among 10,000 parcels takes a fifth of a second, and 40,000 among 40,000 up to ten seconds.
 
 With a rise limit and the right of return on every parcel, it plays about as fast, though there may be more tenants to play. If the whole district is cleared and no building opens, all 190,000 search for the ten years. That takes about 0.6 seconds, against 0.2 if they have no rights and leave.
+
+## Calling off a plan
+`CallOffPlan` plays a city that refuses the demolition, or buys the building. A parcel that's planned or being cleared is settled at once. The old building stays, with its appeal and its protections, its leases come up for renewal as usual, and its vacant units are to let again. The plan's influence never arrives. You can set a plan again later, even the same one, and it's judged afresh in the next quarter.
+
+The call moves nobody: the history stays as it is, and whoever has left stays gone. It changes nothing on a parcel that has no plan. One that's under construction is refused with `ErrAlreadyDemolished`, and an unknown one with `ErrUnknownParcel`.
+
+Those who hold a right of return there keep it, and are offered the old building in step 3 of the next quarter. Nobody may go before them, so until that quarter is played, `AddResident` is refused there with `ErrHeldForReturn`.
 
 ## What's proved
 These hold of the Stet library, for any calls in any order. The claims are in waterfront.stet, and their terms are in promises/.
@@ -117,9 +125,9 @@ These hold of the Stet library, for any calls in any order. The claims are in wa
 
 **The right of return**
 - A displaced tenant is given a right just when step 2 says so. Until its offer, it loses the right only by taking a unit elsewhere.
-- A holder is always searching, and so is never recorded as having left. Its building is yet to open, and is one that it can use.
-- Each holder has one offer, in the quarter that its building opens, and in the order of step 3. It returns to the lowest unit that earlier holders left. Otherwise its entry truly says that they left none, or names the renewal rent, which was over its budget.
-- Anyone who gets a unit in that building without a right to it comes after every holder's offer.
+- A holder is always searching, and so is never recorded as having left. It can use the building that it's waiting for, and after every quarter that building is yet to open.
+- Each holder has one offer, in the quarter that its building opens or the first after its plan is called off, and in the order of step 3. It returns to the lowest unit that sitting tenants and earlier holders left. Otherwise its entry truly says that they left none, or names the renewal rent, which was over its budget.
+- Anyone who moves into that building without a right to it, as a seeker or as a resident, comes after every holder's offer.
 
 **Searches**
 - Every seeker that hasn't just returned has one turn a quarter, in the order of step 4, and gets the best parcel that has a vacancy at that turn and that it can use and afford.
@@ -134,8 +142,12 @@ These hold of the Stet library, for any calls in any order. The claims are in wa
 **Appeal and rebuilding**
 - Each work and each finished building changes appeal once, in the quarter that it opens, by the formula of step 1. Nothing else changes appeal, and asking rents follow that step's formula too.
 - A parcel starts clearing only if its plan's gain is above zero and meets the required return, at the parcel's appeal and cap in that quarter, and every such plan starts in that quarter. It's never cleared for a building that has neither more units nor a higher base rent.
-- Once clearing has started, no lease is signed or renewed in that building, and it's never called off. Construction starts in the quarter that the building is empty, and takes as long as the plan says.
+- While a building is being cleared, no lease is signed or renewed in it, and only `CallOffPlan` calls that off. Construction starts in the quarter that the building is empty, and takes as long as the plan says.
 - A building is replaced only by the one in its plan, which opens with all of its units.
+
+**Calling off**
+- `CallOffPlan` leaves its parcel settled, and changes nothing else about it. It changes no tenant, lease or entry in the history, and no other parcel.
+- Until `SetPlan` is called on it again, that parcel stays settled, keeps its building and adds no influence, and nobody is displaced from it for rebuilding.
 
 **Reports and calls**
 - `Tenants` gives each tenant's status. `Parcels` gives each parcel's stage, use, units, appeal, asking rent and protections, and its occupancy and rent roll are those of the tenants' leases.
@@ -146,7 +158,7 @@ These hold of the Stet library, for any calls in any order. The claims are in wa
 They're about calls that return. Arithmetic overflow, some indexes and ranges, and three internal assumptions are checked at run time. The only input that's known to fail a check is millions of the strongest works on one spot, which overflow a rent. If a check fails or memory runs out, the call returns `ErrStopped` and that district is closed.
 
 These are only tested:
-- That the work of a year grows about as fast as the district, whatever its shape, if it has few works and plans, and that a whole city returns within the same limit on work as it leaves.
+- That the work of a year grows about as fast as the district, whatever its shape, if it has few works and plans, and that a whole city returns within the same limit on work as it leaves, whether its plans are built or called off.
 - The Go wrapper: its conversions, its refusal of unknown constants, its lock and `Close`.
 - The demo, and that a district the size of a city plays to the end.
 
