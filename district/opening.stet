@@ -65,6 +65,10 @@ fn District.open_buildings(edit self) {
     prove identical(@records[id], (old @records)[id])
     prove is_due_an_offer(@records[id], @quarter, old @sites)
 
+    // The building is open, so it has all of its units.
+    prove not @sites[parcel].is_rebuilding()
+    prove @sites[parcel].occupants.size == (old @sites)[parcel].building.units
+
     // Whoever is in the building never lost its unit, or has just returned.
     prove every occupant in @sites[parcel].occupants {
       if occupant is some(other) {
@@ -76,7 +80,6 @@ fn District.open_buildings(edit self) {
     prove every done in holders[..turn] { is_offered_before(done, id, old @records) }
     spec lost = @records[id].last_displacement().lease
     prove renewal_in(@sites[parcel], lost.rent) == rent_renewed(lost, old @sites, old @sites)
-    prove @sites[parcel].occupants.size == (old @sites)[parcel].building.units
     spec records = @records
     spec sites = @sites
     offer_return(id, edit @records[id], edit @sites[parcel], @quarter, @rules)
