@@ -112,21 +112,24 @@ The call moves nobody: the history stays as it is, and whoever has left stays go
 Those who hold a right of return there keep it, and are offered the old building in step 3 of the next quarter. Nobody may go before them, so until that quarter is played, `AddResident` is refused there with `ErrHeldForReturn`.
 
 ## What's proved
-These hold of the Stet library, for any calls in any order. The claims are in waterfront.stet, and their terms are in promises/.
+These hold of the Stet library, for any calls in any order. The steps are those of "How a quarter goes", and a *holder* is a tenant with a right of return. The claims are in waterfront.stet, and their terms are in promises/.
 
 **Leases**
 - A tenant keeps its unit and its rent until its lease ends, and no quarter finishes with a renewal overdue.
 - A lease that ends is renewed, for the same unit, whenever the tenant can pay the renewal rent and the parcel isn't being cleared.
-- Every lease that the library signs or renews lasts `LeaseQuarters`, and is within the parcel's cap and the tenant's budget. A seeker pays that quarter's asking rent, and a renewal or a return costs the renewal rent. Only the caller changes a protection. The rent and the length that the caller gives for a resident are taken as they are, even if that rent is over the cap or the budget.
-- Under a rise limit, no renewal or return raises a rent by more than that percentage.
+- Every lease that the library signs or renews lasts `LeaseQuarters`, and is within the parcel's cap and the tenant's budget. A lease that you give to `AddResident` is taken as it is, even if its rent is over either.
+- A seeker pays that quarter's asking rent. A tenant who renews, or returns by right, pays the renewal rent.
+- Under a rise limit, no renewal or return by right raises a rent by more than that percentage. A displaced tenant who has no right is a seeker, and pays the asking rent even for its old unit.
+- Only the caller changes a protection.
 - A household is only ever in homes, and a workshop or a boatyard in workspace. A boatyard is never on a parcel without water access.
 - Every tenant is in exactly one unit that exists, is searching or has left. No unit has two tenants, no tenant is dropped or invented, and one that has left never returns.
 - A seeker or a resident gets the unit with the lowest number that's vacant in its building at the time.
 
 **The right of return**
 - A displaced tenant is given a right just when step 2 says so. Until its offer, it loses the right only by taking a unit elsewhere.
-- A holder is always searching, and so is never recorded as having left. It can use the building that it's waiting for, and after every quarter that building is yet to open.
-- Each holder has one offer, in the quarter that its building opens or the first after its plan is called off, and in the order of step 3. It returns to the lowest unit that sitting tenants and earlier holders left. Otherwise its entry truly says that they left none, or names the renewal rent, which was over its budget.
+- While it holds the right, a tenant is searching, and is never recorded as having left. The building that it's waiting for is one that it can use.
+- Each holder has one offer, in the order of step 3. That comes in the quarter that the new building opens. If the plan is called off, it comes in the next quarter and is for the old building, even if the parcel has been planned again.
+- A holder returns to the lowest unit that's vacant at its offer, unless there's none or the renewal rent is over its budget. Then its entry says which, its right ends, and it may have to leave in that same quarter.
 - Anyone who moves into that building without a right to it, as a seeker or as a resident, comes after every holder's offer.
 
 **Searches**
@@ -136,7 +139,8 @@ These hold of the Stet library, for any calls in any order. The claims are in wa
 
 **The history**
 - A tenant that loses its unit gets exactly one entry, with the quarter, the lease, the parcel's appeal and the cause. Either the building was being cleared, or it wasn't, and the entry names the renewal rent, which was over the budget.
-- A `Rehoused` outcome names the lease that was signed and the quarter, and a `Left` one is the tenant's own departure. Entries are never lost, and all that changes in one is an open search's outcome, and a right that was held.
+- A `Rehoused` outcome names the lease that was signed and the quarter. A `Left` one has the same quarter and reason as the tenant's status.
+- Entries are never lost. All that's added to one later is how the search ended, and what became of a right of return.
 - `Displacements` returns every entry once, by quarter and then by tenant.
 
 **Appeal and rebuilding**
@@ -152,7 +156,10 @@ These hold of the Stet library, for any calls in any order. The claims are in wa
 **Reports and calls**
 - `Tenants` gives each tenant's status. `Parcels` gives each parcel's stage, use, units, appeal, asking rent and protections, and its occupancy and rent roll are those of the tenants' leases.
 - `Summary` and `Advance` count every tenant once, and their vacant units are the standing units less the housed tenants.
-- A valid call is never refused. One that is refused names a true reason, and changes nothing.
+- A call that's refused names a true reason, and changes nothing. Any call is refused for an unknown parcel, or for a lease or a plan of 0 quarters. The only other refusals are:
+  - `AddResident`, if the parcel doesn't suit the tenant, is full, is being cleared or built, or has a holder waiting for its offer.
+  - `SetPlan`, if the parcel is being cleared or built.
+  - `CallOffPlan`, if the parcel is under construction.
 
 ## Where the proofs stop
 They're about calls that return. Arithmetic overflow, some indexes and ranges, and three internal assumptions are checked at run time. The only input that's known to fail a check is millions of the strongest works on one spot, which overflow a rent. If a check fails or memory runs out, the call returns `ErrStopped` and that district is closed.
