@@ -22,3 +22,28 @@ Each of these follows README.md or NOTES.md, but could hurt a tenant or mislead 
 6. **Rebuilding a very large district is slow,** even if the plans have no influence. A building opening on every parcel takes 3 seconds for 50,000 parcels, 10 for 100,000 and 45 for 190,000. README.md warns of this, and it only matters if a parcel is a single house in a whole city.
 
 I also tried these, which the owner's tickets or NOTES.md settle, and they behave as written: a resident's rent over the cap and the budget, a cap that's set during a clearing, a rent of 19 that never rises under a 5% limit, and a seeker who signs in the quarter that clearing starts.
+
+## 2027-01-07, again, at b8db64b
+**No bug found.** I looked where the review above didn't.
+
+### What I tried
+All of it went through the Go wrapper and a release build.
+- Seven changes that mustn't alter an answer, on each of 10,000 generated districts, with no model: the map moved to its far corner, the map turned, works added in reverse, works added at the last moment, protections too loose to bind, refused calls and overwritten reports, and empty lots with works that cancel out. The tenants, parcels and history stayed the same.
+- The boundary with C: 1,000 memory limits, which stopped five different calls; one district used from 5,000 threads in turn; the address sanitizer, cgo's pointer checks and the profiler; and static, PIE and unoptimized builds. The demo runs on a stack of 96 KB. Too little memory or stack gave `ErrStopped`, and never a wrong answer.
+- Three million quarters, the longest patience, and a holder who returns after a wait of 131,068 quarters.
+- Cities whose rents and budgets vary, and whose appeal swings each quarter, with up to 8 million displacements.
+- Every story in the demo, and the demo played for up to 30 years.
+- Small districts played twice, with one thing changed, which gave most of the cases below.
+
+### For the owner to decide
+Each could hurt a tenant or mislead a workshop, though you could fairly have wanted it. Leases last 4 quarters, patience is 2 and the required return is 8%. "The promenade" is on the parcel's spot, with a lift of 40 and a reach of 200, from quarter 1.
+
+1. **The demo stops just before its lesson on rise limits turns round.** After its 24 quarters, 12 households are gone with no protection, and none with the 3% limit and the right of return. After 40 quarters it's 14 with no protection and 15 with both, and after 80 it's 14 and 20. With caps it stays at none. Should the demo say so, or play longer?
+2. **A cap can cause a demolition.** Two boatyards with budgets of 3000 fill two sheds at a base rent of 1800, until quarter 4, with the promenade. The plan is three homes at 1200, for 50,000. With no cap the plan waits, and both renew at 2520. With a cap of 1800, both are put out in quarter 4 and leave in quarter 6. That's your formula for the gain, but nothing warns of it.
+3. **Who leaves can depend on the order in which tenants were added.** Two homes of equal appeal are to let at 1000 and 2000, and two seekers have budgets of 1000 and 3000. Add the poorer first, and both are housed. Add the richer first, and it takes the cheap home, and the other leaves in quarter 3. A tool that lists its tenants by income would tilt its answers. A newcomer who has searched for a quarter also goes before a resident who has just been priced out.
+4. **A long promenade's lift depends on how finely it's drawn.** The Go comments say to make one of several works in a row. Along 400 meters, works like the promenade give the middle an appeal of 40 if they're 200 meters apart, and 400 if they're 20 apart. Sharing out the lift loses it to rounding: 60 meters away, one work of 40 adds 28, ten works of 4 add 20, and forty works of 1 add nothing. A reach of 0 is accepted, and adds nothing even on its own spot.
+5. **One more vacant home can cost a holder its place in the district.** A household with a budget of 1300 pays 1000 until quarter 2, under a 5% limit and the right of return. Its parcel's plan is twelve homes at 1500, for 300,000, in 6 quarters, and it returns in quarter 8 at 1050. Now give an unprotected parcel a vacant home at 1000, and the same plan after quarter 1. The holder has to take that home in the quarter that its clearing starts, and so gives up its right. It's put out again in quarter 6, and leaves in quarter 8, as its own building opens empty.
+6. **A tenant who is priced out in the quarter that clearing starts has no right of return,** as NOTES.md implies. Two households with budgets of 1300 fill two homes at 1000, until quarters 1 and 2, with the promenade and the right of return. The plan is that of 5, but at a base rent of 900. The first is priced out, and leaves in quarter 3. The second returns in quarter 8 at 1260, beside eleven empty homes.
+7. **A process that plays many cities keeps much more memory than one needs.** With 190,000 tenants and 2 million displacements each, it holds 226 MB after the first is closed, and levels off near 2.9 GB. With 760,000 tenants it held 7.5 GB after four rounds, and was still growing. It isn't a leak, since malloc counts under 1 MB as in use. With `MALLOC_ARENA_MAX=1`, or the caller locked to one thread, the first case stays at 218 MB.
+8. **README.md's times don't hold for every city of that size.** With varied rents and budgets, and every parcel rebuilt, ten years take 0.6 to 1.4 seconds with both protections, against 0.3 to 0.4 with neither. Is that "about as fast"? With leases of one quarter, a patience of 40 and appeal that swings, they take 1.1 to 2.3 seconds.
+9. **A tool can't vendor the library, or read back a history that it saved as JSON.** README.md promises neither. After `go mod vendor`, its example no longer builds, for want of waterfront.h. `json.Marshal` writes the cause `Rebuilding` as `{}`, and `json.Unmarshal` refuses it.
