@@ -1,8 +1,8 @@
 // Advances a redeveloping harbor district a quarter at a time, and records who has to move and why.
 
 part district/matching, district/opening, district/quarter, district/rebuilding
-part promises/appeal, promises/parcels, promises/refusals, promises/reports
-part promises/rights, promises/seekers, promises/state, promises/tenants
+part promises/appeal, promises/parcels, promises/planning_again, promises/refusals
+part promises/reports, promises/rights, promises/seekers, promises/state, promises/tenants
 part proofs/matching, proofs/opening, proofs/protections, proofs/reports
 
 import ./district/appeal { Point, Work, lift_from }

@@ -179,13 +179,17 @@ fn Model.search(edit self, id: Int, waited: Int) {
   }
 }
 
+fn Model.is_awaited(self, parcel: Int) -> Bool {
+  @history.any(entry => entry.right == :held and entry.lease.parcel == parcel)
+}
+
+fn Model.pays(self, parcel: Int, plan: Plan) -> Bool {
+  gain = plan.building.units * @rent(parcel, plan.building) - @units(parcel) * @asking(parcel)
+  gain > 0 and 400 * gain >= Int(plan.cost) * @rules.required_return
+}
+
 fn Model.rebuild(edit self, parcel: Int) {
-  if @stages[parcel] is :planned(plan) {
-    gain = plan.building.units * @rent(parcel, plan.building) - @units(parcel) * @asking(parcel)
-    if gain > 0 and 400 * gain >= Int(plan.cost) * @rules.required_return {
-      @stages[parcel] = :clearing(plan)
-    }
-  }
+  if @stages[parcel] is :planned(plan) and @pays(parcel, plan) { @stages[parcel] = :clearing(plan) }
 
   if @stages[parcel] is :clearing(plan) and @leases(parcel).is_empty() {
     opens = @now + plan.quarters
@@ -361,12 +365,24 @@ fn prepare_rebuilding(
   model.gives_rights[parcel] = true
 }
 
+// Calls off and sets again each plan that a holder is waiting for, if it still pays. The model
+// isn't told.
+fn plan_again(edit district: District, model: Model) {
+  for parcel, stage in model.stages {
+    if stage is :clearing(plan) and model.is_awaited(parcel) and model.pays(parcel, plan) {
+      district.call_off_plan(parcel)
+      district.set_plan(parcel, plan)
+    }
+  }
+}
+
 // Checks a generated district after every call, and returns its history. Calls alone seldom lead
 // to a contested return, so a share of the parcels can start out ready for one.
 fn compare_with_model(
   seed: u64,
   share_prepared: F64,
   calls_off: Bool = false,
+  plans_again: Bool = false,
 ) -> List<Displacement> {
   var rng = random.new(seed)
   rules = Rules {
@@ -399,6 +415,7 @@ fn compare_with_model(
 
   for _ in 0..100 {
     take_any_step(edit district, edit model, calls_off, edit rng)
+    if plans_again { plan_again(edit district, model) }
     expect district.tenants() == model.statuses
     expect district.displacements() == model.history
     expect district.parcels() == List.filled_by(parcels.size, parcel => model.report(parcel))
@@ -429,4 +446,8 @@ test "those districts show everything that can become of a right" {
 
 test "it agrees when plans are called off, with and without holders waiting" (seed: u64) {
   _ = compare_with_model(seed, share_prepared: each(0.0, 0.8), calls_off: true)
+}
+
+test "calling off a clearing and setting it again changes no answer for a holder" (seed: u64) {
+  _ = compare_with_model(seed, share_prepared: 0.8, plans_again: true)
 }
