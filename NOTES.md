@@ -1,7 +1,7 @@
 # Notes
 
 ## Open questions about the spec
-- **What should become of a right of return when its plan is called off?** The ticket doesn't say, so rule 14 decides. The holder keeps its right, and has its one offer in the next quarter, for the old building. Until then `AddResident` is refused on that parcel, though the ticket has its units to let again, since the resident would get one before the offer. The right could instead end with the plan. Then no resident would be refused, but a holder could leave for good, or lose its old home to a newcomer, because the building was saved.
+None.
 
 ## Rules that must always hold
 1. My rent changes only when my lease is renewed, and nobody puts me out before it ends.
@@ -21,6 +21,7 @@
 15. A city with a rise limit and the right of return on every parcel plays about as fast as one with neither.
 16. Once a plan is called off, nobody more is displaced for it, and its building never goes up unless it's planned again.
 17. Calling off a plan changes no running lease, and no other parcel.
+18. While a holder waits, calling off a clearing and at once setting the same plan changes no answer, so long as that plan still pays.
 
 ## Other rules that a user would notice
 - A parcel has one use, and its units are all alike. For mixed use, put two parcels on one spot.
@@ -33,7 +34,9 @@
 - `AddResident` takes a rent as it's given, in any quarter, even if it's over the cap or the budget. A rise limit starts from that rent.
 - A lease that's signed or renewed in the quarter that clearing starts runs its full term, and construction waits for it.
 - Only the caller can call off a clearing, and only while the old building stands. A later cap doesn't, and the parcel takes no other plan until it has been called off or has reopened.
-- A holder whose plan is called off has its offer in the next quarter even if the parcel has been planned again. It's for the lowest vacant unit, which may not be the one that it lost.
+- A holder's offer in the old building is for the lowest vacant unit, which may not be the one that it lost.
+- A plan is only judged at once by `SetPlan` itself. One that didn't pay then waits until after the offers, even if a cap is lifted in between.
+- A clearing goes on under a plan that pays even if it has fewer units than there are holders, or rents that they can't afford.
 - Calling off a plan gives nobody a right of return. So a boatyard that had none, because homes were planned, has no priority for its old shed.
 - A tenant who is priced out gets no right of return, and turning the protection on gives none to those who were displaced before.
 - A holder of a right of return has no priority anywhere but in its own building, beyond the length of its search. It can't turn down a unit elsewhere that it can use and afford, even one that's dearer than its offer would be.

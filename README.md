@@ -105,11 +105,15 @@ A district of 10,000 parcels and 190,000 tenants plays ten years in under a seco
 With a rise limit and the right of return on every parcel, it plays about as fast, though there may be more tenants to play. If the whole district is cleared and no building opens, all 190,000 search for the ten years. That takes about 0.6 seconds, against 0.2 if they have no rights and leave.
 
 ## Calling off a plan
-`CallOffPlan` plays a city that refuses the demolition, or buys the building. A parcel that's planned or being cleared is settled at once. The old building stays, with its appeal and its protections, its leases come up for renewal as usual, and its vacant units are to let again. The plan's influence never arrives. You can set a plan again later, even the same one, and it's judged afresh in the next quarter.
+`CallOffPlan` plays a city that refuses the demolition, or buys the building. A parcel that's planned or being cleared is settled at once. The old building stays, with its appeal and its protections, its leases come up for renewal as usual, and its vacant units are to let again. The plan's influence never arrives. You can set a plan again later, even the same one. Unless a holder is waiting there, it's judged afresh in the next quarter.
 
 The call moves nobody: the history stays as it is, and whoever has left stays gone. It changes nothing on a parcel that has no plan. One that's under construction is refused with `ErrAlreadyDemolished`, and an unknown one with `ErrUnknownParcel`.
 
 Those who hold a right of return there keep it, and are offered the old building in step 3 of the next quarter. Nobody may go before them, so until that quarter is played, `AddResident` is refused there with `ErrHeldForReturn`.
+
+If you set a plan there while a holder is still waiting for that offer, it's judged at once, at today's appeal and cap:
+- If it pays, and its building has the same use as the standing one, the clearing goes on under that plan, and the parcel is reported as clearing at once. Every holder keeps its right and its place in the order, and has its one offer when the new building opens. This is how to swap one plan for another during a clearing.
+- **A right doesn't carry over to a plan that doesn't pay today, or that has another use.** The parcel is planned, and the holders are offered the old building in the next quarter. If that's too dear their rights end, even if clearing starts again in that same quarter.
 
 ## What's proved
 These hold of the Stet library, for any calls in any order. The steps are those of "How a quarter goes", and a *holder* is a tenant with a right of return. The claims are in waterfront.stet, and their terms are in promises/.
@@ -128,7 +132,7 @@ These hold of the Stet library, for any calls in any order. The steps are those 
 **The right of return**
 - A displaced tenant is given a right just when step 2 says so. Until its offer, it loses the right only by taking a unit elsewhere.
 - While it holds the right, a tenant is searching, and is never recorded as having left. The building that it's waiting for is one that it can use.
-- Each holder has one offer, in the order of step 3. That comes in the quarter that the new building opens. If the plan is called off, it comes in the next quarter and is for the old building, even if the parcel has been planned again.
+- Each holder has one offer, in the order of step 3. That comes in the quarter that the new building opens. If the plan is called off, it comes in the next quarter and is for the old building, unless `SetPlan` has the clearing go on.
 - A holder returns to the lowest unit that's vacant at its offer, unless there's none or the renewal rent is over its budget. Then its entry says which, its right ends, and it may have to leave in that same quarter.
 - Anyone who moves into that building without a right to it, as a seeker or as a resident, comes after every holder's offer.
 
@@ -145,13 +149,15 @@ These hold of the Stet library, for any calls in any order. The steps are those 
 
 **Appeal and rebuilding**
 - Each work and each finished building changes appeal once, in the quarter that it opens, by the formula of step 1. Nothing else changes appeal, and asking rents follow that step's formula too.
-- A parcel starts clearing only if its plan's gain is above zero and meets the required return, at the parcel's appeal and cap in that quarter, and every such plan starts in that quarter. It's never cleared for a building that has neither more units nor a higher base rent.
+- A parcel starts clearing only if its plan's gain is above zero and meets the required return, at the parcel's appeal and cap in that quarter, and every such plan has started by the end of a quarter. It's never cleared for a building that has neither more units nor a higher base rent.
 - While a building is being cleared, no lease is signed or renewed in it, and only `CallOffPlan` calls that off. Construction starts in the quarter that the building is empty, and takes as long as the plan says.
 - A building is replaced only by the one in its plan, which opens with all of its units.
 
 **Calling off**
 - `CallOffPlan` leaves its parcel settled, and changes nothing else about it. It changes no tenant, lease or entry in the history, and no other parcel.
 - Until `SetPlan` is called on it again, that parcel stays settled, keeps its building and adds no influence, and nobody is displaced from it for rebuilding.
+- `SetPlan` leaves its parcel clearing just when a holder is waiting there, and the plan pays today and keeps the use. Otherwise it leaves it planned. It changes nothing else about it, no tenant or right, and no other parcel.
+- While a holder waits, calling off a clearing and at once setting the same plan leaves the district exactly as it was, so long as that plan still pays.
 
 **Reports and calls**
 - `Tenants` gives each tenant's status. `Parcels` gives each parcel's stage, use, units, appeal, asking rent and protections, and its occupancy and rent roll are those of the tenants' leases.

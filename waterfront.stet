@@ -66,7 +66,8 @@ pub type District {
       @sites[parcel].has_right_of_return == before.has_right_of_return
     }
   }
-  claim every pub method {
+  // `set_plan` judges the plan that it's given, and its own claims say the same of that one.
+  claim every pub method except [set_plan] {
     every parcel, before in old @sites {
       clears_only_if_it_pays(before, @sites[parcel], @rules)
         and is_not_cleared_for_less(before, @sites[parcel])
@@ -244,24 +245,48 @@ export fn District.set_right_of_return(edit self, parcel: Int, is_on: Bool) fail
   @sites[id].has_right_of_return = is_on
 }
 
-// Says what a parcel's owner would build, in place of any plan that hasn't been started.
+// Says what a parcel's owner would build, in place of any plan that hasn't been started. Where a
+// holder of a right of return is waiting, a plan that pays and keeps the use starts clearing at
+// once.
 export fn District.set_plan(edit self, parcel: Int, plan: Plan) fails Refusal {
   claim match refusal_of_plan(parcel, plan, old @sites) {
     some(refusal) => fails Refusal(reason) and reason == refusal
     none => succeeds
   }
 
-  claim if succeeds { @sites[parcel].stage == :planned(plan) } else { identical(self, old self) }
-  claim every other, site in old @sites { other == parcel or @sites[other].stage == site.stage }
+  claim if succeeds {
+    goes_on = clearing_goes_on(parcel, plan, old @sites, old @records, @rules)
+    stage: Stage = if goes_on { :clearing(plan) } else { :planned(plan) }
+    identical(@sites[parcel], Site { ..(old @sites)[parcel], stage })
+  } else {
+    identical(self, old self)
+  }
+
+  claim if succeeds and @sites[parcel].stage is :clearing(_) {
+    is_larger_or_dearer(plan.building, @sites[parcel].building)
+  }
+
+  claim identical(@records, old @records)
+  claim every other, site in old @sites { other == parcel or identical(@sites[other], site) }
 
   id = @known_parcel(parcel)
   if plan.quarters == 0 { fail :zero_quarters }
-  if @sites[id].is_rebuilding() { fail :already_rebuilding }
-  @sites[id].stage = :planned(plan)
+  edit site = @sites[id]
+  if site.is_rebuilding() { fail :already_rebuilding }
+
+  // If this plan were judged in the next quarter, the holders would first spend their one offer on
+  // a building that's about to come down. They couldn't return to one that has another use.
+  can_go_on = site.is_held_for_return() and plan.building.use == site.building.use
+  site.stage = if can_go_on and would_pay(plan, site, @rules) {
+    :clearing(plan)
+  } else {
+    :planned(plan)
+  }
 }
 
 // Drops a parcel's plan, if it has one, while the old building still stands. It moves nobody.
-// Those who hold a right of return there have their offers in the next quarter.
+// Those who hold a right of return there have their offers in the next quarter, unless `set_plan`
+// has the clearing go on.
 export fn District.call_off_plan(edit self, parcel: Int) fails Refusal {
   claim match refusal_of_calling_off(parcel, old @sites) {
     some(refusal) => fails Refusal(reason) and reason == refusal

@@ -54,11 +54,13 @@ fn District.give_notice_if_worthwhile(edit self, parcel: ParcelId) {
   proved require every record in @records { awaits_its_building(record, @sites) }
 
   :planned(plan) = @sites[parcel].stage else return
-  site = @sites[parcel]
+  if would_pay(plan, @sites[parcel], @rules) { @sites[parcel].stage = :clearing(plan) }
+}
+
+// Judges a plan at the site's appeal and cap today.
+fn would_pay(plan: Plan, site: Site, rules: Rules) -> Bool {
   gain = site.fully_let_rent(plan.building) - site.fully_let_rent(site.building)
-  if is_worthwhile(gain, plan.cost, @rules.required_return) {
-    @sites[parcel].stage = :clearing(plan)
-  }
+  is_worthwhile(gain, plan.cost, rules.required_return)
 }
 
 // Says whether a year of the extra rent is at least the required percentage of the cost.

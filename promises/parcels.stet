@@ -97,9 +97,12 @@ spec fn clears_if_it_pays(before: Site, after: Site, rules: Rules) -> Bool {
 // Whatever the formulas, nobody is put out for a building that has neither more units nor dearer.
 spec fn is_not_cleared_for_less(before: Site, after: Site) -> Bool {
   if starts_clearing(before, after) and before.stage is :planned(plan) {
-    plan.building.units > before.building.units
-      or plan.building.base_rent > before.building.base_rent
+    is_larger_or_dearer(plan.building, before.building)
   }
+}
+
+spec fn is_larger_or_dearer(building: Building, standing: Building) -> Bool {
+  building.units > standing.units or building.base_rent > standing.base_rent
 }
 
 // The plan that was judged is the one that's carried out, and nothing else replaces a building.

@@ -145,10 +145,10 @@ fn the_six_with_rights() -> District {
 
 fn rights(district: District) -> List<Right> { district.displacements().map(entry => entry.right) }
 
-test "holders return to the old building in the next quarter, even if it's planned again" {
+test "holders return to the old building in the next quarter, even if a new plan is waiting" {
   var district = the_six_with_rights()
   call_off_after(edit district, 4)
-  if each(false, true) { district.set_plan(0, the_plan) }
+  if each(false, true) { district.set_plan(0, Plan { ..the_plan, cost: 900_000 }) }
   if each(false, true) { district.set_right_of_return(0, false) }
   expect play_to(edit district, 5) == [
     housed(0, 9, rent: 1102),

@@ -188,6 +188,12 @@ fn Model.pays(self, parcel: Int, plan: Plan) -> Bool {
   gain > 0 and 400 * gain >= Int(plan.cost) * @rules.required_return
 }
 
+fn Model.set_plan(edit self, parcel: Int, plan: Plan) {
+  has_same_use = plan.building.use == @parcels[parcel].building.use
+  goes_on = @is_awaited(parcel) and @pays(parcel, plan) and has_same_use
+  @stages[parcel] = if goes_on { :clearing(plan) } else { :planned(plan) }
+}
+
 fn Model.rebuild(edit self, parcel: Int) {
   if @stages[parcel] is :planned(plan) and @pays(parcel, plan) { @stages[parcel] = :clearing(plan) }
 
@@ -234,6 +240,15 @@ fn any_influence(edit rng: random.Rng) -> Influence {
   Influence { lift: i16(rng.between(-2, 3) * 50), reach: u16(rng.below(4) * 20) }
 }
 
+fn any_plan(edit rng: random.Rng) -> Plan {
+  Plan {
+    building: any_building(edit rng),
+    cost: u64(rng.below(8) * 2000),
+    quarters: u16(rng.between(1, 3)),
+    influence: any_influence(edit rng),
+  }
+}
+
 // Makes one call on both, with arguments that the district has to accept unless the model refuses.
 fn take_any_step(
   edit district: District,
@@ -278,16 +293,10 @@ fn take_any_step(
       model.caps[parcel] = cap
     }
     7 => {
-      plan = Plan {
-        building: any_building(edit rng),
-        cost: u64(rng.below(8) * 2000),
-        quarters: u16(rng.between(1, 3)),
-        influence: any_influence(edit rng),
-      }
-
+      plan = any_plan(edit rng)
       if model.stages[parcel] is :settled | :planned(_) {
         district.set_plan(parcel, plan)
-        model.stages[parcel] = :planned(plan)
+        model.set_plan(parcel, plan)
       } else {
         expect district.set_plan(parcel, plan) fails :already_rebuilding
       }
@@ -307,6 +316,13 @@ fn take_any_step(
     } else {
       district.call_off_plan(parcel)
       model.stages[parcel] = :settled
+
+      // Another plan would seldom be drawn for this parcel before the offers are made.
+      if model.is_awaited(parcel) and rng.chance(0.5) {
+        plan = any_plan(edit rng)
+        district.set_plan(parcel, plan)
+        model.set_plan(parcel, plan)
+      }
     }
     else => {
       model.advance()

@@ -153,6 +153,8 @@ func (d *District) setRightOfReturn(parcel ParcelID, isOn C.bool) error {
 }
 
 // SetPlan says what a parcel's owner would build, in place of any plan that hasn't been started.
+// It's judged in the next quarter, unless a holder of a right of return is waiting there after
+// CallOffPlan. Then if it pays today, and keeps the building's use, the parcel is Clearing at once.
 func (d *District) SetPlan(parcel ParcelID, plan Plan) error {
 	if err := plan.Building.Use.check(); err != nil {
 		return err
@@ -164,8 +166,8 @@ func (d *District) SetPlan(parcel ParcelID, plan Plan) error {
 }
 
 // CallOffPlan drops a parcel's plan, if it has one, while the old building still stands. It moves
-// nobody. Those who hold a right of return there have their offers in the next quarter, and until
-// then AddResident is refused there with ErrHeldForReturn.
+// nobody. Those who hold a right of return there have their offers in the next quarter, unless
+// SetPlan has the clearing go on. Until then AddResident is refused there with ErrHeldForReturn.
 func (d *District) CallOffPlan(parcel ParcelID) error {
 	return d.callOrRefuse(func(result *C.waterfront_NothingOrRefusal) tryStatus {
 		return C.waterfront_try_District_call_off_plan(d.heap, d.handle, C.int64_t(parcel), result)

@@ -275,3 +275,37 @@ func TestAPlanIsCalledOffWhileTheOldBuildingStands(t *testing.T) {
 	wantEqual[Status](t, must(d.Tenants())[holder], Housed{Lease{0, 0, 1000, 7}})
 	must(d.AddResident(Tenant{Household, 1000}, Tenancy{0, 1000, 4}))
 }
+
+// theSix are six households in six homes with the right of return, whose plan for twelveHomes has
+// been called off after quarter 3. Households 1, 5 and 2 hold rights.
+func theSix(t *testing.T) *District {
+	d := must(New(Rules{LeaseQuarters: 4, Patience: 2, RequiredReturn: 8}, []Parcel{homes(0, 6, 1000)}))
+	t.Cleanup(d.Close)
+	for id := range uint16(6) {
+		must(d.AddResident(Tenant{Household, 1300}, Tenancy{0, 1000, id%4 + 1}))
+	}
+	wantError(t, d.SetRightOfReturn(0), nil)
+	wantError(t, d.SetPlan(0, twelveHomes), nil)
+	wantError(t, d.AddWork(Work{Influence: Influence{Lift: 40, Reach: 200}, Opens: 2}), nil)
+	playTo(d, 3)
+	wantError(t, d.CallOffPlan(0), nil)
+	return d
+}
+
+var twelveHomes = Plan{Building: Building{Homes, 12, 900}, Quarters: 2}
+
+func playTo(d *District, quarter int) {
+	for must(d.Summary()).Quarter < quarter {
+		must(d.Advance())
+	}
+}
+
+func TestAClearingGoesOnWhenItsPlanIsSetAgain(t *testing.T) {
+	d := theSix(t)
+	wantError(t, d.SetPlan(0, twelveHomes), nil)
+	wantEqual(t, must(d.Parcels())[0].Stage, Clearing)
+	playTo(d, 7)
+	for unit, id := range []TenantID{1, 5, 2, 3, 0, 4} {
+		wantEqual[Status](t, must(d.Tenants())[id], Housed{Lease{0, unit, 1260, 11}})
+	}
+}
