@@ -73,3 +73,37 @@ func TestItPrintsMapsAndStories(t *testing.T) {
 		}
 	}
 }
+
+// printedHarbors returns the lines that the demo prints for each scenario, from its title on.
+func printedHarbors(t *testing.T) [][]string {
+	var out strings.Builder
+	if err := run(&out); err != nil {
+		t.Fatal(err)
+	}
+	var harbors [][]string
+	for _, text := range strings.Split(strings.TrimSpace(out.String()), "\n\n")[1:] {
+		harbors = append(harbors, strings.Split(text, "\n"))
+	}
+	if len(harbors) != len(scenarios) {
+		t.Fatalf("it printed %d harbors, want %d", len(harbors), len(scenarios))
+	}
+	return harbors
+}
+
+func TestEachHarborIsShownAfterSixYearsAndCountedAfterTwenty(t *testing.T) {
+	const prefix = "Gone after twenty years: "
+	want := []string{
+		"0 of 220 households, 0 of 15 workshops, 0 of 22 boatyards. Displacements: 0.",
+		"14 of 220 households, 1 of 15 workshops, 12 of 22 boatyards. Displacements: 77.",
+		"0 of 220 households, 0 of 15 workshops, 6 of 22 boatyards. Displacements: 26.",
+		"20 of 220 households, 1 of 15 workshops, 12 of 22 boatyards. Displacements: 61.",
+	}
+	for i, lines := range printedHarbors(t) {
+		if lines[1] != "After six years:" {
+			t.Errorf("%s begins with %q", lines[0], lines[1])
+		}
+		if last := lines[len(lines)-1]; last != prefix+want[i] {
+			t.Errorf("%s ends with %q, want %q", lines[0], last, prefix+want[i])
+		}
+	}
+}
