@@ -1,6 +1,8 @@
 package main
 
 import (
+	"fmt"
+	"regexp"
 	"slices"
 	"strings"
 	"testing"
@@ -106,4 +108,47 @@ func TestEachHarborIsShownAfterSixYearsAndCountedAfterTwenty(t *testing.T) {
 			t.Errorf("%s ends with %q, want %q", lines[0], last, prefix+want[i])
 		}
 	}
+}
+
+// Whatever the harbors are, and however long the demo plays them, a workshop takes the last count
+// that it sees for how things end. So nobody more may be lost if the harbor is played on.
+func TestTheLastCountOfEachHarborStillHoldsAfterACentury(t *testing.T) {
+	parcels := drawParcels()
+	residents := inventResidents(parcels)
+	for i, lines := range printedHarbors(t) {
+		var last string
+		for _, line := range lines {
+			if strings.HasPrefix(line, "Gone") {
+				last = line
+			}
+		}
+
+		district := must(waterfront.New(rules, parcels))
+		defer district.Close()
+		if err := setUp(district, scenarios[i], parcels, residents); err != nil {
+			t.Fatal(err)
+		}
+		for range 400 {
+			must(district.AddSeeker(waterfront.Tenant{Kind: waterfront.Household, Budget: 3000}))
+			must(district.Advance())
+		}
+		gone := map[waterfront.Kind]int{}
+		for id, status := range must(district.Tenants())[:len(residents)] {
+			if _, ok := status.(waterfront.Left); ok {
+				gone[residents[id].tenant.Kind]++
+			}
+		}
+		want := fmt.Sprintf(`: %d of \d+ households, %d of \d+ workshops, %d of \d+ boatyards`,
+			gone[waterfront.Household], gone[waterfront.Workshop], gone[waterfront.Boatyard])
+		if !regexp.MustCompile(want).MatchString(last) {
+			t.Errorf("%s last says %q, which doesn't match %#q", lines[0], last, want)
+		}
+	}
+}
+
+func must[T any](value T, err error) T {
+	if err != nil {
+		panic(err)
+	}
+	return value
 }
