@@ -12,14 +12,18 @@ go run ./cmd/promenade
 go test ./...
 ```
 
-The demo plays one harbor four ways: as it is, with a promenade, with the promenade and rent caps, and with the promenade, a 3% rise limit and the right of return. This is part of the second, where each parcel shows its let and total units, and a star marks new lofts:
+The demo plays one harbor four ways: as it is, with a promenade, with the promenade and rent caps, and with the promenade, a 3% rise limit and the right of return. Its maps and stories are after six years, and each harbor ends with its counts after twenty. This is part of the second, where each parcel shows its let and total units, and a star marks new lofts:
 
 ```text
+After six years:
              ~~~~~~~~~~~~~~~~~~~~~~~~~~~~~~~~~~~~~~~~~~~~~~~~~~~~~~~~~~~  average rent
 The Quay     3/6* 0/2  6/6* 0/2  2/6* 0/2  0/6* 2/2  2/2  2/2  2/2  2/2   2337
 Net Lane     2/6  4/6  5/6  0/6  0/6  0/2  4/6  6/6  6/6  6/6  6/6  2/2   1282
 Gone: 12 of 220 households, 1 of 15 workshops, 12 of 22 boatyards. Displacements: 77.
+Gone after twenty years: 14 of 220 households, 1 of 15 workshops, 12 of 22 boatyards. Displacements: 77.
 ```
+
+**A rise limit slows a rise and doesn't stop it.** Each renewal takes the rent nearer to the asking rent, unless the limit allows no rise at all. With the 3% limit and the right of return, no household is gone after six years, but 20 are after twenty, against 14 with no protection. Under the caps, none is.
 
 ## Call it from Go
 Once the library is built, add it to your module, with the path to this folder in place of DIR:

@@ -1,4 +1,4 @@
-// Promenade plays six years of an invented harbor four ways, and shows who stays.
+// Promenade plays an invented harbor four ways, and shows who stays for six years and for twenty.
 package main
 
 import (
@@ -11,7 +11,8 @@ import (
 	"harbor/waterfront"
 )
 
-const quarters = 24
+// In quarters. A rise limit puts off a loss, so six years alone would make it look like a cure.
+const sixYears, twentyYears = 24, 80
 
 var rules = waterfront.Rules{LeaseQuarters: 4, Patience: 2, RequiredReturn: 8}
 
@@ -49,13 +50,16 @@ func run(out io.Writer) error {
 	parcels := drawParcels()
 	residents := inventResidents(parcels)
 	for _, s := range scenarios {
-		result, err := play(s, parcels, residents)
-		if err != nil {
+		early, earlyErr := play(s, parcels, residents, sixYears)
+		late, lateErr := play(s, parcels, residents, twentyYears)
+		if err := errors.Join(earlyErr, lateErr); err != nil {
 			return fmt.Errorf("%s: %w", s.title, err)
 		}
-		fmt.Fprintf(out, "\n== %s ==\n", s.title)
-		printMap(out, result.parcels)
-		printStories(out, result, residents)
+		fmt.Fprintf(out, "\n== %s ==\nAfter six years:\n", s.title)
+		printMap(out, early.parcels)
+		fmt.Fprintf(out, "Gone: %s\n", losses(early, residents))
+		printStories(out, early, residents)
+		fmt.Fprintf(out, "Gone after twenty years: %s\n", losses(late, residents))
 	}
 	return nil
 }
@@ -67,7 +71,7 @@ type ending struct {
 	history []waterfront.Displacement
 }
 
-func play(s scenario, parcels []waterfront.Parcel, residents []resident) (ending, error) {
+func play(s scenario, parcels []waterfront.Parcel, residents []resident, quarters int) (ending, error) {
 	district, err := waterfront.New(rules, parcels)
 	if err != nil {
 		return ending{}, err

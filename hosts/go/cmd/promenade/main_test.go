@@ -10,12 +10,12 @@ import (
 	"harbor/waterfront"
 )
 
-func TestThePromenadeDrivesPeopleAwayAndProtectionsKeepMostOfThem(t *testing.T) {
+func TestThePromenadeDrivesPeopleAwayAndProtectionsKeepMostOfThemForSixYears(t *testing.T) {
 	parcels := drawParcels()
 	residents := inventResidents(parcels)
 	var gone []int
 	for _, s := range scenarios {
-		result, err := play(s, parcels, residents)
+		result, err := play(s, parcels, residents, sixYears)
 		if err != nil {
 			t.Fatal(err)
 		}
@@ -39,7 +39,7 @@ func TestLoftsComeOnlyWithThePromenade(t *testing.T) {
 	parcels := drawParcels()
 	residents := inventResidents(parcels)
 	for i, s := range scenarios {
-		result, err := play(s, parcels, residents)
+		result, err := play(s, parcels, residents, sixYears)
 		if err != nil {
 			t.Fatal(err)
 		}

@@ -38,8 +38,8 @@ func cell(parcel waterfront.ParcelReport, street int) string {
 	return text
 }
 
-// printStories counts the first residents who left, and tells four displacements from across the years.
-func printStories(out io.Writer, result ending, residents []resident) {
+// losses counts the first residents who left, and the displacements.
+func losses(result ending, residents []resident) string {
 	total, left := map[waterfront.Kind]int{}, map[waterfront.Kind]int{}
 	for id, r := range residents {
 		total[r.tenant.Kind]++
@@ -48,9 +48,12 @@ func printStories(out io.Writer, result ending, residents []resident) {
 		}
 	}
 	share := func(kind waterfront.Kind) string { return fmt.Sprintf("%d of %d", left[kind], total[kind]) }
-	fmt.Fprintf(out, "Gone: %s households, %s workshops, %s boatyards. Displacements: %d.\n",
+	return fmt.Sprintf("%s households, %s workshops, %s boatyards. Displacements: %d.",
 		share(waterfront.Household), share(waterfront.Workshop), share(waterfront.Boatyard), len(result.history))
+}
 
+// printStories tells four displacements from across the years.
+func printStories(out io.Writer, result ending, residents []resident) {
 	told := min(4, len(result.history))
 	for i := range told {
 		displacement := result.history[i*len(result.history)/told]
