@@ -2,6 +2,9 @@ package waterfront
 
 import (
 	"encoding/json"
+	"fmt"
+	"math/rand/v2"
+	"slices"
 	"strings"
 	"testing"
 )
@@ -81,4 +84,68 @@ func TestAFloodIsNoCause(t *testing.T) {
 	if err == nil || !strings.Contains(err.Error(), `"flood"`) {
 		t.Fatalf("got the error %v, want one that names the flood", err)
 	}
+}
+
+// playAnyDistrict plays a small, crowded district, and calls look after each quarter.
+func playAnyDistrict(t *testing.T, seed uint64, look func(*District)) {
+	random := rand.New(rand.NewPCG(seed, 0))
+	money := func() uint32 { return random.Uint32() >> (seed % 32) }
+	building := func() Building { return Building{Use(random.IntN(2)), uint16(random.IntN(4)), money() / 2} }
+	d := newDistrict(t, Parcel{Building: building()}, Parcel{HasWaterAccess: true, Building: building()})
+	for range 20 {
+		parcel := ParcelID(random.IntN(2))
+		must(d.AddSeeker(Tenant{Kind(random.IntN(3)), money()}))
+		switch random.IntN(8) {
+		case 0:
+			wantError(t, d.AddWork(Work{Influence: Influence{int16(random.IntN(200) - 50), 1}}), nil)
+		case 1:
+			wantError(t, d.SetCap(parcel, money()), nil)
+		case 2:
+			wantError(t, d.SetRiseLimit(parcel, uint16(random.IntN(50))), nil)
+		case 3:
+			wantError(t, d.SetRightOfReturn(parcel), nil)
+		case 4:
+			if must(d.Parcels())[parcel].Stage == Settled {
+				wantError(t, d.SetPlan(parcel, Plan{Building: building(), Quarters: 1}), nil)
+			}
+		}
+		must(d.Advance())
+		look(d)
+	}
+}
+
+func TestEveryReportOfAnyDistrictReadsBack(t *testing.T) {
+	for seed := range uint64(100) {
+		playAnyDistrict(t, seed, func(d *District) { wantReportsReadBack(t, d) })
+	}
+}
+
+// anyCases returns one cause, outcome or status of each type that the districts above show.
+func anyCases(t *testing.T) map[string]any {
+	cases := map[string]any{}
+	for seed := range uint64(100) {
+		playAnyDistrict(t, seed, func(d *District) {
+			for _, entry := range must(d.Displacements()) {
+				cases[fmt.Sprintf("%T", entry.Cause)] = entry.Cause
+				cases[fmt.Sprintf("%T", entry.Outcome)] = entry.Outcome
+			}
+			for _, status := range must(d.Tenants()) {
+				cases[fmt.Sprintf("%T", status)] = status
+			}
+		})
+	}
+	return cases
+}
+
+func TestEveryCauseOutcomeAndStatusIsNamedInWords(t *testing.T) {
+	var names []string
+	for goType, value := range anyCases(t) {
+		name := must(read[struct{ Name string }](save(value))).Name
+		if !strings.EqualFold("waterfront."+strings.ReplaceAll(name, " ", ""), goType) {
+			t.Errorf("a %s is saved as %s", goType, save(value))
+		}
+		names = append(names, name)
+	}
+	slices.Sort(names)
+	wantEqual(t, names, []string{"housed", "left", "priced out", "rebuilding", "rehoused", "searching", "still searching"})
 }
