@@ -89,6 +89,38 @@ func check(err error) {
 
 You can make any of them between quarters, and from any goroutine. A parcel's three protections are off at first, can be set in any mix at any stage, and outlast rebuilding. In its report, `IsProtected` is only about the cap.
 
+## Saving a report
+Every report is saved with `json.Marshal`, and reads back equal. To save and read the history above:
+
+```go
+text, err := json.Marshal(history)
+check(err)
+check(os.WriteFile("history.json", text, 0o644))
+
+text, err = os.ReadFile("history.json")
+check(err)
+var saved []wf.Displacement
+check(json.Unmarshal(text, &saved))
+```
+
+Its cause is saved as `{"Name":"priced out","AskingRent":2340}`, and its outcome as `{"Name":"left","Quarter":4,"Reason":"nothing affordable","CheapestRent":2340}`.
+
+| What | Its names |
+|-|-|
+| A cause | `priced out`, `rebuilding` |
+| An outcome | `still searching`, `rehoused`, `left` |
+| A status | `housed`, `searching`, `left` |
+| The reason for leaving | `nothing suitable`, `nothing affordable` |
+
+Reading one whose name is missing or unknown fails with `ErrUnknownName`. A `Right`, a `Stage` and a `Use` are saved as the numbers of their constants.
+
+Go can't read JSON into a plain `[]wf.Status`, so read the statuses through `wf.Statuses`, or give a field of your own that type:
+
+```go
+var statuses []wf.Status
+check(json.Unmarshal(text, (*wf.Statuses)(&statuses)))
+```
+
 ## How a quarter goes
 Money is in whole units of your currency, rents and budgets are for one quarter, and distances are in meters. There's no chance in it, so the same calls always give the same district.
 
@@ -176,7 +208,7 @@ They're about calls that return. Arithmetic overflow, some indexes and ranges, a
 
 These are only tested:
 - That the work of a year grows about as fast as the district, whatever its shape, if it has few works and plans, and that a whole city returns within the same limit on work as it leaves, whether its plans are built or called off.
-- The Go wrapper: its conversions, its refusal of unknown constants, its lock and `Close`.
+- The Go wrapper: its conversions, its refusal of unknown constants, its lock and `Close`, and that every report reads back from JSON.
 - The demo, and that a district the size of a city plays to the end.
 
 The whole library is also tested against a plain model, on generated districts. The claims and the model both follow this page, so neither says that its formulas are realistic.

@@ -188,7 +188,8 @@ func (d *District) Summary() (Summary, error) {
 	return summaryFromC(&result), err
 }
 
-// Tenants returns each tenant's status, indexed by TenantID.
+// Tenants returns each tenant's status, indexed by TenantID. To read them back from JSON, use
+// Statuses.
 func (d *District) Tenants() (tenants []Status, err error) {
 	err = d.call(func() tryStatus {
 		var list C.waterfront_StatusList

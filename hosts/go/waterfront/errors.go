@@ -13,6 +13,9 @@ var (
 	ErrClosed = errors.New("waterfront: the district is closed")
 	// ErrStopped means that the library panicked or ran out of memory, which closes the district.
 	ErrStopped = errors.New("waterfront: the library stopped")
+	// ErrUnknownName means that a cause, an outcome, a status or a reason for leaving couldn't be
+	// read from JSON, since its name is missing or unknown.
+	ErrUnknownName = errors.New("waterfront: missing or unknown name")
 )
 
 // A call that's refused with one of these changes nothing.

@@ -2,8 +2,10 @@ package waterfront
 
 import (
 	"encoding/json"
+	"errors"
 	"fmt"
 	"math/rand/v2"
+	"reflect"
 	"slices"
 	"strings"
 	"testing"
@@ -28,7 +30,7 @@ func wantReportsReadBack(t *testing.T, d *District) {
 	wantReadBack(t, must(d.Summary()))
 	wantReadBack(t, must(d.Parcels()))
 	wantReadBack(t, must(d.Displacements()))
-	wantReadBack(t, must(d.Tenants()))
+	wantReadBack[Statuses](t, must(d.Tenants()))
 }
 
 // oneHome has a household that's displaced for rebuilding in quarter 2, and leaves in quarter 4.
@@ -148,4 +150,63 @@ func TestEveryCauseOutcomeAndStatusIsNamedInWords(t *testing.T) {
 	}
 	slices.Sort(names)
 	wantEqual(t, names, []string{"housed", "left", "priced out", "rebuilding", "rehoused", "searching", "still searching"})
+}
+
+// A tool may name this signature in an interface of its own, so Tenants mustn't return Statuses.
+var _ func(*District) ([]Status, error) = (*District).Tenants
+
+func TestNoStatusesReadBackAsNone(t *testing.T) {
+	wantReportsReadBack(t, newDistrict(t))
+	wantReadBack(t, Statuses(nil))
+}
+
+func TestEachCaseIsOnlyReadWhereItBelongs(t *testing.T) {
+	wantIfItBelongs := func(value any, belongs bool, err error) {
+		t.Helper()
+		if belongs && err != nil || !belongs && !errors.Is(err, ErrUnknownName) {
+			t.Errorf("reading %s gave the error %v", save(value), err)
+		}
+	}
+	cases := anyCases(t)
+	for _, value := range cases {
+		_, isCause := value.(Cause)
+		_, err := read[Displacement](`{"Outcome":{"Name":"still searching"},"Cause":` + save(value) + `}`)
+		wantIfItBelongs(value, isCause, err)
+
+		_, isOutcome := value.(Outcome)
+		_, err = read[Displacement](`{"Cause":{"Name":"rebuilding"},"Outcome":` + save(value) + `}`)
+		wantIfItBelongs(value, isOutcome, err)
+
+		_, isStatus := value.(Status)
+		_, err = read[Statuses]("[" + save(value) + "]")
+		wantIfItBelongs(value, isStatus, err)
+
+		for _, other := range cases {
+			into := reflect.New(reflect.TypeOf(other))
+			wantIfItBelongs(value, value == other, json.Unmarshal([]byte(save(value)), into.Interface()))
+			if value == other {
+				wantEqual(t, into.Elem().Interface(), value)
+			}
+		}
+	}
+}
+
+func TestAMissingOrUnknownNameIsAnError(t *testing.T) {
+	for _, text := range []string{
+		`null`, `{}`, `{"Name":""}`, `{"Name":null}`, `{"Name":"flood"}`, `{"AskingRent":1400}`,
+		`{"Name":"left","Quarter":4}`, `{"Name":"left","Quarter":4,"Reason":"flood"}`,
+	} {
+		_, err := read[[]Displacement](`[{"Outcome":{"Name":"still searching"},"Cause":` + text + `}]`)
+		wantError(t, err, ErrUnknownName)
+		_, err = read[[]Displacement](`[{"Cause":{"Name":"rebuilding"},"Outcome":` + text + `}]`)
+		wantError(t, err, ErrUnknownName)
+		_, err = read[Statuses](`[{"Name":"searching"},` + text + `]`)
+		wantError(t, err, ErrUnknownName)
+	}
+	for _, text := range []string{`[null]`, `[{}]`, `[{"Cause":{"Name":"rebuilding"}}]`} {
+		_, err := read[[]Displacement](text)
+		wantError(t, err, ErrUnknownName)
+	}
+	_, err := json.Marshal(Left{Reason: 9})
+	wantError(t, err, ErrUnknownConstant)
 }
