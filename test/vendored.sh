@@ -17,6 +17,9 @@ cd "$work/tool"
 go mod init workshop
 go mod edit -require harbor@v0.0.0 -replace harbor=../library
 go mod vendor
+
+# Go only vendors the files that it knows of, and another compiler or platform may need any of them.
+diff -r -x '*_test.go' ../library/waterfront vendor/harbor/waterfront
 mv ../library ../moved
 
 go build -o tool .
