@@ -32,6 +32,8 @@ Once the library is built, add it to your module, with the path to this folder i
 go mod edit -require harbor@v0.0.0 -replace harbor=DIR/hosts/go
 ```
 
+You can also vendor it. `go mod vendor` copies the built library too, so your tool then needs neither this folder nor Stet. That copy is for the platform that it was built for.
+
 ```go
 package main
 
@@ -209,6 +211,7 @@ They're about calls that return. Arithmetic overflow, some indexes and ranges, a
 These are only tested:
 - That the work of a year grows about as fast as the district, whatever its shape, if it has few works and plans, and that a whole city returns within the same limit on work as it leaves, whether its plans are built or called off.
 - The Go wrapper: its conversions, its refusal of unknown constants, its lock and `Close`, and that every report reads back from JSON.
+- That this page's example builds and runs from a vendored copy alone.
 - The demo, and that a district the size of a city plays to the end.
 
 The whole library is also tested against a plain model, on generated districts. The claims and the model both follow this page, so neither says that its formulas are realistic.

@@ -8,17 +8,18 @@ package waterfront
 import "C"
 
 import (
-	_ "embed"
+	"embed"
 	"fmt"
 	"runtime"
 	"sync"
 	"unsafe"
 )
 
-// Go's cache doesn't look at an archive in LDFLAGS, so this makes it notice each new build.
+// Go only knows of the files in lib because they're embedded. This makes its cache notice each new
+// build, and makes go mod vendor copy them. The linker leaves the unused copy out of the program.
 //
-//go:embed lib/libwaterfront.a
-var _ string
+//go:embed lib
+var _ embed.FS
 
 // A District may be used from several goroutines, whose calls take turns. Close it when you're done.
 type District struct {
