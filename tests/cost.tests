@@ -185,3 +185,28 @@ test "no shape of district stalls the library" (seed: u64) {
   set_time_limit(120s)
   expect in_linear_time(20_000, () => any_district(seed)).quarter == 4
 }
+
+// Each parcel has one home and a plan for two, which opens in quarter 2.
+fn rebuild_everywhere(places: [Point], influence: Influence) -> District {
+  building = Building { use: :homes, units: 1, base_rent: 1000 }
+  var district = District(rules, places.map(at => Parcel { at, has_water_access: false, building }))
+  plan = Plan { building: Building { ..building, units: 2 }, cost: 0, quarters: 1, influence }
+  for parcel in 0..places.size { district.set_plan(parcel, plan) }
+  for _ in 0..2 { _ = district.advance() }
+  district
+}
+
+fn in_rows(width: Int, gap: Int) -> List<Point> {
+  List.filled_by(20_000, id => Point { x: i32(id % width * gap), y: i32(id / width * gap) })
+}
+
+test "rebuilding every parcel of a city doesn't stall it" {
+  influence = each(Influence { lift: 8, reach: 160 }, Influence { lift: 0, reach: 0 })
+
+  // Each building reaches about 200 parcels, so it's allowed the work of five.
+  summary = in_linear_time(5 * 20_000, () => {
+    rebuild_everywhere(in_rows(width: 141, gap: 20), influence).summary()
+  })
+
+  expect summary.vacant_units == 40_000
+}

@@ -6,6 +6,7 @@ import (
 	"slices"
 	"sync"
 	"testing"
+	"time"
 )
 
 func TestSeveralGoroutinesShareADistrict(t *testing.T) {
@@ -258,4 +259,26 @@ func TestRunningOutOfMemoryClosesOnlyThatDistrict(t *testing.T) {
 	_, err = d.Advance()
 	wantError(t, err, ErrClosed)
 	wantEqual(t, must(other.Advance()), Summary{Quarter: 1})
+}
+
+// The work is counted in tests/cost.tests too.
+func TestEveryParcelOfACityIsRebuiltInUnderTenSeconds(t *testing.T) {
+	start := time.Now()
+	parcels := slices.Repeat([]Parcel{homes(0, 1, 1000)}, 190_000)
+	for id := range parcels {
+		parcels[id].At = Point{int32(id % 436 * 20), int32(id / 436 * 20)}
+	}
+	d := must(New(Rules{LeaseQuarters: 4, Patience: 2, RequiredReturn: 8}, parcels))
+	defer d.Close()
+	for id := range ParcelID(len(parcels)) {
+		wantError(t, d.SetPlan(id, Plan{Building{Homes, 2, 1000}, 0, 1, Influence{Lift: 8, Reach: 160}}), nil)
+	}
+	must(d.Advance())
+	wantEqual(t, must(d.Advance()), Summary{Quarter: 2, VacantUnits: 2 * len(parcels)})
+
+	reports := must(d.Parcels())
+	wantEqual(t, []int64{reports[0].Appeal, reports[8740].Appeal, reports[len(reports)-1].Appeal}, []int64{144, 440, 224})
+	if took := time.Since(start); took > 10*time.Second {
+		t.Fatalf("it took %v", took)
+	}
 }
