@@ -210,3 +210,58 @@ test "rebuilding every parcel of a city doesn't stall it" {
 
   expect summary.vacant_units == 40_000
 }
+
+// Returns a map of 20,000 parcels, and an influence that changes the appeal of only a few of them
+// from any one.
+fn any_map(edit rng: random.Rng) -> (List<Point>, Influence) {
+  gap = [1, 20, 30_000][rng.below(3)]
+  var places = match rng.below(4) {
+    0 => in_rows(width: [1, 3, 141, 20_000][rng.below(4)], gap)
+    1 => List.filled_by(20_000, id => Point { x: i32(id * gap), y: i32(-id * gap) })
+    2 => List.filled_by(20_000, _ => Point {
+      x: i32(rng.between(-70, 70) * gap),
+      y: i32(rng.between(-70, 70) * gap),
+    })
+    // Small towns, each twice as far out as the one before.
+    else => List.filled_by(20_000, id => Point {
+      x: i32(2.pow(id % 31) + id / 31 % 25 * gap),
+      y: i32(id / 31 / 25 * gap + id % 31 * 30 * gap),
+    })
+  }
+
+  if rng.chance(0.5) { places[0] = Point { x: i32.min_value(), y: i32.max_value() } }
+  if rng.chance(0.5) { rng.shuffle(edit places) }
+  influence = match rng.below(4) {
+    0 => Influence { lift: 0, reach: 65_535 }
+    1 => Influence { lift: 8, reach: 0 }
+    else => Influence { lift: -8, reach: u16(2 * gap) }
+  }
+
+  (places, influence)
+}
+
+test "on any map, openings that reach few parcels don't stall the library" (seed: u64) {
+  set_time_limit(120s)
+  var rng = random.new(seed)
+  (places, influence) = any_map(edit rng)
+  expect in_linear_time(20_000, () => rebuild_everywhere(places, influence).summary()).quarter == 2
+}
+
+// The parcels are on two spots, and the works are between them, 100 meters from each.
+fn crowd_beside_works(reach: u16) -> Summary {
+  building = Building { use: :homes, units: 1, base_rent: 1000 }
+  var district = District(rules, List.filled_by(20_000, id => {
+    side = i32(id % 2 * 2 - 1)
+    Parcel { at: Point { x: 60 * side, y: 80 * side }, has_water_access: false, building }
+  }))
+
+  for _ in 0..20_000 {
+    district.add_work(Work { at: spot, influence: Influence { lift: 8, reach }, opens: 1 })
+  }
+
+  district.advance()
+}
+
+test "a crowd of parcels that's just out of reach doesn't stall it" {
+  expect in_linear_time(20_000, () => crowd_beside_works(reach: 100)).quarter == 1
+}
