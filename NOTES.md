@@ -22,6 +22,8 @@ None.
 16. Once a plan is called off, nobody more is displaced for it, and its building never goes up unless it's planned again.
 17. Calling off a plan changes no running lease, and no other parcel.
 18. While a holder waits, calling off a clearing and at once setting the same plan changes no answer, so long as that plan still pays.
+19. Each work and each finished building changes appeal once, by exactly the formula in README.md.
+20. The time that openings take grows with the number of parcels within their reach, so rebuilding a whole city takes seconds.
 
 ## Other rules that a user would notice
 - A parcel has one use, and its units are all alike. For mixed use, put two parcels on one spot.

@@ -138,7 +138,7 @@ Owners don't forecast whether either building would fill. Who is in the building
 
 These formulas are invented, and haven't been fitted to a real city.
 
-A district of 10,000 parcels and 190,000 tenants plays ten years in under a second, even if a promenade prices them all out. The time grows about as fast as the district does, except that each work or new building that opens visits every parcel. Opening 10,000 of them among 10,000 parcels takes a fifth of a second, and 40,000 among 40,000 up to ten seconds.
+A district of 10,000 parcels and 190,000 tenants plays ten years in under a second, even if a promenade prices them all out. The time grows about as fast as the district does. When many works or buildings open in one quarter, their time grows with the number of parcels in and around their reach. Opening a building on each of 190,000 parcels, where each reaches about 200 of them, takes about a second. If each of 10,000 reaches all of the others, that takes over half a second.
 
 With a rise limit and the right of return on every parcel, it plays about as fast, though there may be more tenants to play. If the whole district is cleared and no building opens, all 190,000 search for the ten years. That takes about 0.6 seconds, against 0.2 if they have no rights and leave.
 
@@ -209,7 +209,7 @@ These hold of the Stet library, for any calls in any order. The steps are those 
 They're about calls that return. Arithmetic overflow, some indexes and ranges, and three internal assumptions are checked at run time. The only input that's known to fail a check is millions of the strongest works on one spot, which overflow a rent. If a check fails or memory runs out, the call returns `ErrStopped` and that district is closed.
 
 These are only tested:
-- That the work of a year grows about as fast as the district, whatever its shape, if it has few works and plans, and that a whole city returns within the same limit on work as it leaves, whether its plans are built or called off.
+- That the work of a year grows about as fast as the district, whatever its shape, if it has few works and plans or each reaches few parcels, and that a whole city returns within the same limit on work as it leaves, whether its plans are built or called off.
 - The Go wrapper: its conversions, its refusal of unknown constants, its lock and `Close`, and that every report reads back from JSON.
 - That this page's example builds and runs from a vendored copy alone.
 - The demo, and that a district the size of a city plays to the end.

@@ -16,13 +16,18 @@ fn District.open_works(edit self) {
   claim @unopened_works == (old @unopened_works).filter(work => work.opens > @quarter)
 
   now = @quarter
-  for at, work in @unopened_works {
-    invariant every parcel, before in old @sites {
-      @sites[parcel].appeal == before.appeal + lift_due(@unopened_works[..at], before.at, now)
-    }
+  due = @unopened_works.filter(work => work.opens <= now)
+  if due.size > few {
+    lifts = total_lifts(due, @sites.map(site => site.at))
+    for parcel, edit site in @sites { site.appeal += lifts[parcel] }
+  } else {
+    for at, work in due {
+      invariant every parcel, before in old @sites {
+        @sites[parcel].appeal == before.appeal + due[..at].sum(done => lift_from(done, before.at))
+      }
 
-    if work.opens > now { continue }
-    for edit site in @sites { site.appeal += work.lift_at(site.at) }
+      for edit site in @sites { site.appeal += work.lift_at(site.at) }
+    }
   }
 
   @unopened_works.retain(work => work.opens > now)
