@@ -123,13 +123,10 @@ proof fn adds_nothing(work: Work, area: Area, place: Point) {
   require is_inside(place, area), not may_change(work, area)
   claim lift_from(work, place) == 0
 
-  spec reach = Int(work.influence.reach)
   spec east = gap(work.at.x, area.west, area.east)
   spec north = gap(work.at.y, area.south, area.north)
   squares_grow(east, Int(place.x) - work.at.x)
   squares_grow(north, Int(place.y) - work.at.y)
-  if east >= reach { squares_grow(reach, east) }
-  if north >= reach { squares_grow(reach, north) }
 }
 
 proof fn the_rest_add_nothing(works: [Work], area: Area, place: Point) {
@@ -139,6 +136,4 @@ proof fn the_rest_add_nothing(works: [Work], area: Area, place: Point) {
   prove every work in works { may_change(work, area) or lift_from(work, place) == 0 } by {
     if not may_change(work, area) { adds_nothing(work, area, place) }
   }
-
-  filter_sum(works, work => may_change(work, area), work => lift_from(work, place))
 }
