@@ -23,7 +23,7 @@ Gone: 12 of 220 households, 1 of 15 workshops, 12 of 22 boatyards. Displacements
 Gone after twenty years: 14 of 220 households, 1 of 15 workshops, 12 of 22 boatyards. Displacements: 77.
 ```
 
-**A rise limit slows a rise and doesn't stop it.** Each renewal takes the rent nearer to the asking rent, unless the limit allows no rise at all. With the 3% limit and the right of return, no household is gone after six years, but 20 are after twenty, against 14 with no protection. Under the caps, none is.
+**A rise limit slows a rise and doesn't stop it.** Each renewal takes the rent nearer to the asking rent, unless the limit allows no rise at all. With the 3% limit and the right of return, no household is gone after six years, but 20 are after twenty, against 14 with no protection. Under the caps, no household is gone even then.
 
 ## Call it from Go
 Once the library is built, add it to your module, with the path to this folder in place of DIR:
@@ -194,7 +194,7 @@ These hold of the Stet library, for any calls in any order. The steps are those 
 **Calling off**
 - `CallOffPlan` leaves its parcel settled, and changes nothing else about it. It changes no tenant, lease or entry in the history, and no other parcel.
 - Until `SetPlan` is called on it again, that parcel stays settled, keeps its building and adds no influence, and nobody is displaced from it for rebuilding.
-- `SetPlan` leaves its parcel clearing just when a holder is waiting there, and the plan pays today and keeps the use. Otherwise it leaves it planned. It changes nothing else about it, no tenant or right, and no other parcel.
+- A `SetPlan` that's accepted leaves its parcel clearing just when a holder is waiting there, and the plan pays today and keeps the use. Otherwise it leaves it planned. It changes nothing else about it, no tenant or right, and no other parcel.
 - While a holder waits, calling off a clearing and at once setting the same plan leaves the district exactly as it was, so long as that plan still pays.
 
 **Reports and calls**

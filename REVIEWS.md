@@ -1,5 +1,7 @@
 # Reviews
 
+The owner has decided every case in the two reviews of 2027-01-07. Cases 1 and 6 of the first, and 1 and 9 of the second, have been mended. The others stand as built.
+
 ## 2027-01-07, at 8075b78
 **No bug found.**
 
