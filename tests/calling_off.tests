@@ -1,29 +1,15 @@
 // Calling off a plan while the old building still stands.
 
 import ../district/appeal { Influence }
-import ../district/parcels { Building, Plan }
-import ../district/tenants { Lease, Move, Outcome, Right, Status, Tenant }
+import ../district/parcels { Plan }
+import ../district/tenants { Move, Outcome, Right }
 import ../waterfront { District, ParcelReport, Tenancy }
-import ./harbor { harbor, homes, house, household, left, play_to, promenade, rents_after }
-
-const the_plan = Plan {
-  building: homes(12, 1500),
-  cost: 300_000,
-  quarters: 6,
-  influence: Influence { lift: 20, reach: 200 },
+import ./harbor {
+  boatyard, harbor_with_plan, homes, house, housed, household, lease, left, lofts, play_to,
+  promenade, protected, rents_after, rights, sheds, the_six,
 }
 
-// Six households fill six homes, which start clearing in quarter 1. They're displaced in the order
-// 1, 5, 2, 3, 0, 4, from quarter 2 to quarter 5.
-fn the_six() -> District {
-  var district = harbor([homes(6, 1000)])
-  district.set_plan(0, the_plan)
-  for id in 0..6 {
-    house(edit district, household(1300), rent: 1000, until: u16(id % 4 + 1))
-  }
-
-  district
-}
+const the_plan = Plan { ..lofts, influence: Influence { lift: 20, reach: 200 } }
 
 // Plays to the end of a quarter and calls off the first parcel's plan, which has to move nobody.
 fn call_off_after(edit district: District, quarter: Int) {
@@ -36,14 +22,8 @@ fn call_off_after(edit district: District, quarter: Int) {
   expect district.parcels()[1..] == parcels[1..]
 }
 
-fn lease(unit: Size, ends: Size, rent: Int = 1000) -> Lease {
-  Lease { parcel: 0, unit, rent, ends }
-}
-
-fn housed(unit: Size, ends: Size, rent: Int = 1000) -> Status { :housed(lease(unit, ends, rent)) }
-
 test "a plan that's called off in time puts nobody out, and its influence never arrives" {
-  var district = the_six()
+  var district = the_six(the_plan)
   call_off_after(edit district, each(0, 1))
   expect play_to(edit district, 12)
     == [housed(0, 13), housed(1, 14), housed(2, 15), housed(3, 16), housed(4, 13), housed(5, 14)]
@@ -52,7 +32,7 @@ test "a plan that's called off in time puts nobody out, and its influence never 
 }
 
 test "those who are still searching find the old units to let, and their entries stay" {
-  var district = the_six()
+  var district = the_six(the_plan)
   call_off_after(edit district, 3)
   expect play_to(edit district, 4)
     == [housed(0, 5), housed(1, 8), housed(5, 8), housed(3, 8), housed(4, 5), housed(2, 8)]
@@ -65,7 +45,7 @@ test "those who are still searching find the old units to let, and their entries
 }
 
 test "those who have left stay gone" {
-  var district = the_six()
+  var district = the_six(the_plan)
   call_off_after(edit district, 4)
   gone = left(4, :nothing_suitable)
   expect play_to(edit district, 5)
@@ -74,7 +54,7 @@ test "those who have left stay gone" {
 }
 
 test "a new resident can have a vacant unit at once" {
-  var district = the_six()
+  var district = the_six(the_plan)
   _ = play_to(edit district, 2)
   tenancy = Tenancy { parcel: 0, rent: 1000, quarters_left: 4 }
   expect district.add_resident(household(1300), tenancy) fails :no_vacant_unit
@@ -87,7 +67,7 @@ test "a new resident can have a vacant unit at once" {
 }
 
 test "it's too late once the building is down, and there's nothing to call off once it's rebuilt" {
-  var district = the_six()
+  var district = the_six(the_plan)
   _ = play_to(edit district, each(5, 10))
   expect district.call_off_plan(0) fails :already_demolished
   expect district.call_off_plan(each(1, -1)) fails :unknown_parcel
@@ -99,7 +79,7 @@ test "it's too late once the building is down, and there's nothing to call off o
 }
 
 test "the same plan can be set again, and is judged afresh" {
-  var district = the_six()
+  var district = the_six(the_plan)
   call_off_after(edit district, 1)
   tenants = play_to(edit district, 2)
   expect tenants[1] == housed(1, 6) and tenants[5] == housed(5, 6)
@@ -117,10 +97,9 @@ test "the same plan can be set again, and is judged afresh" {
 
 test "the old building keeps its appeal and its protections" {
   has_limit = each(false, true)
-  var district = harbor([Building { use: :workspace, units: 1, base_rent: 1800 }])
-  district.set_plan(0, the_plan)
-  district.add_work(promenade)
-  house(edit district, Tenant { kind: :boatyard, budget: 2000 }, rent: 1800, until: 4)
+  var district = harbor_with_plan([sheds(1, 1800)], the_plan)
+  district.add_work(promenade())
+  house(edit district, boatyard(2000), rent: 1800, until: 4)
   if has_limit { district.set_rise_limit(0, 5) }
   call_off_after(edit district, 3)
 
@@ -136,14 +115,10 @@ test "the old building keeps its appeal and its protections" {
 // The six, with the right of return and a 5% limit. The promenade has put the asking rent beyond
 // their budgets, and by the end of quarter 4 households 1, 5, 2 and 3 hold rights.
 fn the_six_with_rights() -> District {
-  var district = the_six()
-  district.set_right_of_return(0, true)
-  district.set_rise_limit(0, 5)
-  district.add_work(promenade)
+  var district = protected(the_six(the_plan))
+  district.add_work(promenade())
   district
 }
-
-fn rights(district: District) -> List<Right> { district.displacements().map(entry => entry.right) }
 
 test "holders return to the old building in the next quarter, even if a new plan is waiting" {
   var district = the_six_with_rights()
@@ -189,8 +164,7 @@ test "an offer in the old building may be too dear, which ends the right" {
 }
 
 test "a right that has been given up holds no unit back" {
-  var district = harbor([homes(2, 1000), homes(1, 1000)])
-  district.set_plan(0, the_plan)
+  var district = harbor_with_plan([homes(2, 1000), homes(1, 1000)], the_plan)
   district.set_right_of_return(0, true)
   house(edit district, household(1300), rent: 1000, until: 2)
   house(edit district, household(1300), rent: 900, until: 9)

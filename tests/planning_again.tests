@@ -1,35 +1,25 @@
 // Setting a plan after a call-off, while holders of a right of return are waiting for their offers.
 
-import ../district/appeal { Work }
-import ../district/parcels { Building, Plan, Stage }
-import ../district/tenants { Cause, Lease, Right, Status }
+import ../district/parcels { Plan }
+import ../district/tenants { Cause, Right, Status }
 import ../waterfront { District }
-import ./harbor { harbor, homes, house, household, left, plan, play_to, promenade }
+import ./harbor { homes, housed, left, plan, play_to, promenade, rights, sheds, stage, the_six }
 
 const twelve_homes = plan(homes(12, 900), cost: 0, quarters: 2)
 
 // It only just pays, once the promenade has opened.
 const eight_homes = plan(homes(8, 800), cost: 28_000, quarters: 3)
 
-// Six households fill six homes, and their plan is called off after quarter 3. By then households
-// 1, 5 and 2 have been displaced, and the old homes are beyond their budgets.
+// The six, whose plan is called off after quarter 3. By then households 1, 5 and 2 have been
+// displaced, and the old homes are beyond their budgets.
 fn the_six_called_off(has_right_of_return: Bool = true) -> District {
-  var district = harbor([homes(6, 1000)])
-  district.set_plan(0, twelve_homes)
+  var district = the_six(twelve_homes)
   district.set_right_of_return(0, has_right_of_return)
-  district.add_work(Work { ..promenade, opens: 2 })
-  for id in 0..6 {
-    house(edit district, household(1300), rent: 1000, until: u16(id % 4 + 1))
-  }
-
+  district.add_work(promenade(opens: 2))
   _ = play_to(edit district, 3)
   district.call_off_plan(0)
   district
 }
-
-fn stage(district: District) -> Stage { district.parcels()[0].stage }
-
-fn rights(district: District) -> List<Right> { district.displacements().map(entry => entry.right) }
 
 fn losses(district: District) -> List<(Size, Size, Cause)> {
   district.displacements().map(entry => (entry.tenant, entry.quarter, entry.cause))
@@ -37,7 +27,7 @@ fn losses(district: District) -> List<(Size, Size, Cause)> {
 
 // Households 1, 5, 2, 3, 0 and 4 have units 0 to 5, in that order.
 fn all_returned(rent: Int, ends: Size) -> List<Status> {
-  [4, 0, 2, 3, 5, 1].map(unit => Status.housed(Lease { parcel: 0, unit: Size(unit), rent, ends }))
+  [4, 0, 2, 3, 5, 1].map(unit => housed(Size(unit), ends, rent))
 }
 
 // In quarter 4 the old homes are let for 1400, which nobody can pay.
@@ -91,7 +81,7 @@ test "a plan is judged under today's cap" {
 
 test "a plan for another use only starts clearing after the offers" {
   var district = the_six_called_off()
-  studios = plan(Building { use: :workspace, units: 12, base_rent: 900 }, cost: 0, quarters: 2)
+  studios = plan(sheds(12, 900), cost: 0, quarters: 2)
   district.set_plan(0, studios)
   expect stage(district) == :planned(studios)
   expect_the_old_building_to_be_too_dear(edit district, :too_dear(1400))

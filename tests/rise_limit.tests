@@ -6,7 +6,7 @@ import ./harbor { harbor, homes, house, household, left, plan, play_to, promenad
 
 test "each rent rises by the limit from its own level, until it's over the budget" {
   var district = harbor([homes(5, 1000)])
-  district.add_work(promenade)
+  district.add_work(promenade())
   district.set_rise_limit(0, 5)
   for rent in [u32(600), 700, 800, 900, 1000] {
     house(edit district, household(rent * 5 / 4), rent, until: 4)
@@ -23,7 +23,7 @@ test "each rent rises by the limit from its own level, until it's over the budge
 
 test "a seeker pays the asking rent, and renewals follow the limit and the cap as they change" {
   var district = harbor([homes(2, 1000)])
-  district.add_work(promenade)
+  district.add_work(promenade())
   district.set_rise_limit(0, 10)
   house(edit district, household(5000), rent: 1000, until: 1)
   _ = district.add_seeker(household(5000))
