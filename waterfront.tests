@@ -27,14 +27,6 @@ fn promenade(opens: Int, lift: i16 = 50) -> Work {
   Work { at: Point { x: 0, y: 0 }, influence: Influence { lift, reach: 200 }, opens }
 }
 
-// Let in full at an appeal of zero, they bring in 6000 a quarter.
-fn lofts(cost: u64) -> Plan {
-  building = Building { use: :homes, units: 3, base_rent: 2000 }
-  Plan { building, cost, quarters: 2, influence: Influence { lift: 20, reach: 200 } }
-}
-
-fn District.stage(self) -> Stage { @parcels()[0].stage }
-
 fn District.skip(edit self, quarters: Int) {
   for _ in 0..quarters { _ = @advance() }
 }
@@ -205,72 +197,6 @@ test "a tenant who has left stays away, and each displacement keeps its own outc
   expect district.tenants()[id] == :left(departure)
 }
 
-test is_worthwhile {
-  5000, 200_000, 10 => true
-  5000, 200_001, 10 => false
-  1, 0, 65535       => true
-  0, 0, 0           => false
-  -1, 0, 0          => false
-}
-
-test "a promenade tips a plan into paying, unless the parcel is capped" {
-  is_capped = each(false, true)
-  var district = District(rules, [homes(0)])
-  _ = district.add_resident(household(1000), tenancy(0, 9))
-  district.set_plan(0, lofts(cost: 200_001))
-  district.add_work(promenade(opens: 2))
-  if is_capped { district.set_cap(0, 2000) }
-  district.skip(1)
-  expect district.stage() is :planned(_)
-  district.skip(1)
-  expect (district.stage() is :clearing(_)) == not is_capped
-}
-
-test "rebuilding waits for the last lease, lets nothing meanwhile, and then lifts the street" {
-  var district = District(rules, [sheds(0, has_water_access: true), homes(100, units: 0)])
-  yard = district.add_resident(boatyard(9000), tenancy(0, 3))
-  district.set_plan(0, lofts(cost: 200_000))
-  district.skip(2)
-  expect district.stage() is :clearing(_) and district.lease(yard).rent == 1000
-
-  newcomer = district.add_seeker(household(9000))
-  district.skip(1)
-  expect district.displacements()[0] is Displacement { quarter: 3, cause: :rebuilding, .. }
-  district.skip(1)
-  expect district.parcels()[0] is ParcelReport { stage: :under_construction(5), units: 0, .. }
-  expect district.tenants()[newcomer] == :searching(2)
-
-  district.skip(1)
-  expect district.parcels()[0] is ParcelReport { stage: :settled, use: :homes, units: 3, .. }
-  expect district.asking_rents() == [2400, 1100] and district.lease(newcomer).rent == 2400
-  expect district.tenants()[yard] is :left(_)
-}
-
-test "a building that's being cleared takes nobody new, and no other plan" {
-  var district = District(rules, [homes(0, units: 2)])
-  _ = district.add_resident(household(1000), tenancy(0, 9))
-  district.set_plan(0, lofts(cost: 0))
-  district.skip(1)
-  seeker = district.add_seeker(household(9000))
-  district.skip(1)
-  expect district.tenants()[seeker] == :searching(1)
-  expect district.add_resident(household(1000), tenancy(0, 1)) fails :no_vacant_unit
-  expect district.set_plan(0, lofts(cost: 1)) fails :already_rebuilding
-}
-
-test "an empty lot is built on at once, and its cap binds the new building" {
-  var district = District(rules, [homes(0, units: 0)])
-  expect district.set_plan(1, lofts(cost: 0)) fails :unknown_parcel
-  expect district.set_plan(0, Plan { ..lofts(cost: 0), quarters: 0 }) fails :zero_quarters
-  district.set_plan(0, lofts(cost: 0))
-  district.set_cap(0, 800)
-  id = district.add_seeker(household(9000))
-  district.skip(1)
-  expect district.stage() == :under_construction(3)
-  district.skip(2)
-  expect district.lease(id).rent == 800
-}
-
 test "a reason for leaving names no unit that was taken at an earlier turn" {
   is_first = each(false, true)
   var district = District(Rules { ..rules, patience: 0 }, [homes(0, 1, 600), homes(0, 1, 900)])
@@ -280,28 +206,6 @@ test "a reason for leaving names no unit that was taken at an earlier turn" {
   district.skip(1)
   reason: Shortage = :nothing_affordable(if is_first { 600 } else { 900 })
   expect district.tenants()[id] == :left(Departure { quarter: 1, reason })
-}
-
-test "the history names the rent of the old building, though it comes down in that quarter" {
-  var district = District(Rules { ..rules, patience: 0 }, [homes(0)])
-  _ = district.add_resident(household(999), tenancy(0, 1, rent: 900))
-  district.set_plan(0, lofts(cost: 0))
-  district.skip(1)
-  expect district.parcels()[0]
-    is ParcelReport { stage: :under_construction(3), asking_rent: 2000, .. }
-  entry = district.displacements()[0]
-  expect entry.cause == :priced_out(1000)
-  expect entry.outcome == :left(Departure { quarter: 1, reason: :nothing_affordable(1000) })
-}
-
-test "a lease that's renewed in the quarter that clearing starts runs its full term" {
-  var district = District(rules, [homes(0)])
-  id = district.add_resident(household(1000), tenancy(0, 1))
-  district.set_plan(0, lofts(cost: 0))
-  district.skip(4)
-  expect district.stage() is :clearing(_) and district.lease(id).ends == 5
-  district.skip(1)
-  expect district.displacements().map(each => (each.quarter, each.cause)) == [(5, :rebuilding)]
 }
 
 test "a work at the end of time never opens, and one from its start opens once" {
@@ -329,16 +233,4 @@ test "a resident's rent may be over the cap and the budget, but only until its f
   expect district.lease(id).rent == 5000
   district.skip(1)
   expect district.lease(id).rent == 800
-}
-
-test "a building that has been pulled down still lifts its street" {
-  var district = District(rules, [homes(0, units: 0), homes(100)])
-  district.set_plan(0, lofts(cost: 0))
-  district.skip(3)
-  building = Building { use: :homes, units: 4, base_rent: 2000 }
-  district.set_plan(0, Plan { ..lofts(cost: 0), building })
-  district.skip(1)
-  expect district.stage() is :under_construction(_) and district.parcels()[1].appeal == 10
-  district.skip(2)
-  expect district.parcels()[1].appeal == 20
 }

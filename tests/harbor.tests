@@ -1,7 +1,7 @@
 // What the tests share. A helper that names no parcel is about the first one.
 
 import ../district/appeal { Influence, Point, Work }
-import ../district/parcels { Building, Parcel, Plan, Stage }
+import ../district/parcels { Building, Parcel, Plan, Stage, TenantId }
 import ../district/tenants { Departure, Lease, Right, Shortage, Status, Tenant }
 import ../waterfront { District, Rules, Tenancy }
 
@@ -15,6 +15,15 @@ pub fn homes(units: u16, base_rent: u32) -> Building { Building { use: :homes, u
 
 pub fn sheds(units: u16, base_rent: u32) -> Building {
   Building { use: :workspace, units, base_rent }
+}
+
+pub fn on_the_water(building: Building) -> Parcel {
+  Parcel { at: spot, has_water_access: true, building }
+}
+
+// x and y are in meters from the spot.
+pub fn inland(building: Building, x: i32 = 0, y: i32 = 0) -> Parcel {
+  Parcel { at: Point { x, y }, has_water_access: false, building }
 }
 
 pub fn household(budget: u32) -> Tenant { Tenant { kind: :household, budget } }
@@ -32,9 +41,7 @@ pub fn plan(building: Building, cost: u64, quarters: u16) -> Plan {
 // Setting a district up.
 
 // Every parcel is on the water, on one spot.
-pub fn harbor(buildings: [Building]) -> District {
-  District(rules, buildings.map(building => Parcel { at: spot, has_water_access: true, building }))
-}
+pub fn harbor(buildings: [Building]) -> District { District(rules, buildings.map(on_the_water)) }
 
 pub fn harbor_with_plan(buildings: [Building], proposal: Plan) -> District {
   var district = harbor(buildings)
@@ -80,6 +87,11 @@ pub fn rents_after(edit district: District, quarter: Int) -> List<Int> {
 }
 
 pub fn stage(district: District) -> Stage { district.parcels()[0].stage }
+
+pub fn lease_of(district: District, id: TenantId) -> Lease {
+  :housed(signed) = district.tenants()[id] else panic("the tenant has no unit")
+  signed
+}
 
 // Returns what became of each right, in the order of the history.
 pub fn rights(district: District) -> List<Right> {
