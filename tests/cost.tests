@@ -7,18 +7,16 @@ import ../district/appeal { Influence, Point, Work }
 import ../district/parcels { Building, Parcel, Plan, Use }
 import ../district/tenants { Kind, Tenant }
 import ../waterfront { District, Refusal, Rules, Summary, Tenancy }
-
-const rules = Rules { lease_quarters: 4, patience: 2, required_return: 8 }
-const spot = Point { x: 0, y: 0 }
+import ./harbor { homes, household, inland, plan, promenade, rules, spot }
 
 // Fails the test if `play` does more than a fixed amount of work for each unit in the district.
 fn in_linear_time(units: Int, play: concurrent fn() -> Summary fails Refusal) -> Summary {
   tasks.isolated(limits: tasks.Limits { cpu: :total(10us * units) }, play)
 }
 
-fn homes(parcels: Int, units: u16) -> District {
-  building = Building { use: :homes, units, base_rent: 1000 }
-  District(rules, List.filled(parcels, Parcel { at: spot, has_water_access: false, building }))
+// Its 20,000 homes are shared evenly among its parcels, which are on one spot.
+fn vacant_city(parcels: Int) -> District {
+  District(rules, List.filled(parcels, inland(homes(u16(20_000 / parcels), 1000))))
 }
 
 fn play_a_year(take district: District) -> Summary {
@@ -27,19 +25,19 @@ fn play_a_year(take district: District) -> Summary {
 }
 
 fn emptied_city() -> Summary {
-  var district = homes(parcels: 2000, units: 10)
+  var district = vacant_city(parcels: 2000)
   for id in 0..20_000 {
     tenancy = Tenancy { parcel: id / 10, rent: 1000, quarters_left: 1 }
-    _ = district.add_resident(Tenant { kind: :household, budget: 1200 }, tenancy)
+    _ = district.add_resident(household(1200), tenancy)
   }
 
-  district.add_work(Work { at: spot, influence: Influence { lift: 40, reach: 200 }, opens: 1 })
+  district.add_work(promenade())
   play_a_year(district)
 }
 
 fn filled_tower() -> Summary {
-  var district = homes(parcels: 1, units: 20_000)
-  tenant = Tenant { kind: :household, budget: 1200 }
+  var district = vacant_city(parcels: 1)
+  tenant = household(1200)
   for _ in 0..10_000 {
     _ = district.add_resident(tenant, Tenancy { parcel: 0, rent: 1000, quarters_left: 1 })
     _ = district.add_seeker(tenant)
@@ -48,21 +46,30 @@ fn filled_tower() -> Summary {
   play_a_year(district)
 }
 
-// Every building is cleared in quarter 2, and opens again in quarter 4.
-fn rebuilt_city(parcels: Int, is_protected: Bool) -> Summary {
-  units = u16(20_000 / parcels)
-  var district = homes(parcels, units)
+// A full city, where every parcel starts clearing in quarter 1. Half of each building's leases end
+// in quarter 2, and the rest in `last_lease_ends`.
+fn condemned_city(parcels: Int, last_lease_ends: u16, has_right_of_return: Bool) -> District {
+  var district = vacant_city(parcels)
   for id in 0..20_000 {
-    tenancy = Tenancy { parcel: id % parcels, rent: 1000, quarters_left: 2 }
-    _ = district.add_resident(Tenant { kind: :household, budget: 1200 }, tenancy)
+    quarters_left: u16 = if id < 10_000 { 2 } else { last_lease_ends }
+    tenancy = Tenancy { parcel: id % parcels, rent: 1000, quarters_left }
+    _ = district.add_resident(household(1200), tenancy)
   }
 
-  building = Building { use: :homes, units, base_rent: 1500 }
-  influence = Influence { lift: 0, reach: 0 }
+  dearer_homes = plan(homes(u16(20_000 / parcels), 1500), cost: 0, quarters: 2)
   for parcel in 0..parcels {
-    district.set_plan(parcel, Plan { building, cost: 0, quarters: 2, influence })
-    if is_protected { district.set_rise_limit(parcel, 5) }
-    district.set_right_of_return(parcel, is_protected)
+    district.set_plan(parcel, dearer_homes)
+    district.set_right_of_return(parcel, has_right_of_return)
+  }
+
+  district
+}
+
+// Every building is cleared in quarter 2, and opens again in quarter 4.
+fn rebuilt_city(parcels: Int, is_protected: Bool) -> Summary {
+  var district = condemned_city(parcels, last_lease_ends: 2, has_right_of_return: is_protected)
+  if is_protected {
+    for parcel in 0..parcels { district.set_rise_limit(parcel, 5) }
   }
 
   play_a_year(district)
@@ -76,30 +83,13 @@ test "a whole city returns within the same limit on work as it leaves" {
 
 // Half of each building is displaced with a right of return before its plan is called off.
 fn reprieved_city(parcels: Int) -> Summary {
-  units = u16(20_000 / parcels)
-  var district = homes(parcels, units)
-  tenant = Tenant { kind: :household, budget: 1200 }
-  for id in 0..20_000 {
-    quarters_left: u16 = if id < 10_000 { 2 } else { 3 }
-    _ = district.add_resident(tenant, Tenancy { parcel: id % parcels, rent: 1000, quarters_left })
-  }
-
-  building = Building { use: :homes, units, base_rent: 1500 }
-  influence = Influence { lift: 0, reach: 0 }
-  for parcel in 0..parcels {
-    district.set_plan(parcel, Plan { building, cost: 0, quarters: 2, influence })
-    district.set_right_of_return(parcel, true)
-  }
-
+  var district = condemned_city(parcels, last_lease_ends: 3, has_right_of_return: true)
   for _ in 0..2 { _ = district.advance() }
   expect district.summary().searching == 10_000
   for parcel in 0..parcels {
     district.call_off_plan(parcel)
-    expect district.add_resident(tenant, Tenancy {
-      parcel,
-      rent: 1000,
-      quarters_left: 1,
-    }) fails :held_for_return
+    tenancy = Tenancy { parcel, rent: 1000, quarters_left: 1 }
+    expect district.add_resident(household(1200), tenancy) fails :held_for_return
   }
 
   district.advance()
@@ -188,10 +178,9 @@ test "no shape of district stalls the library" (seed: u64) {
 
 // Each parcel has one home and a plan for two, which opens in quarter 2.
 fn rebuild_everywhere(places: [Point], influence: Influence) -> District {
-  building = Building { use: :homes, units: 1, base_rent: 1000 }
-  var district = District(rules, places.map(at => Parcel { at, has_water_access: false, building }))
-  plan = Plan { building: Building { ..building, units: 2 }, cost: 0, quarters: 1, influence }
-  for parcel in 0..places.size { district.set_plan(parcel, plan) }
+  var district = District(rules, places.map(at => inland(homes(1, 1000), at.x, at.y)))
+  two_homes = Plan { building: homes(2, 1000), cost: 0, quarters: 1, influence }
+  for parcel in 0..places.size { district.set_plan(parcel, two_homes) }
   for _ in 0..2 { _ = district.advance() }
   district
 }
@@ -249,10 +238,9 @@ test "on any map, openings that reach few parcels don't stall the library" (seed
 
 // The parcels are on two spots, and the works are between them, 100 meters from each.
 fn crowd_beside_works(reach: u16) -> Summary {
-  building = Building { use: :homes, units: 1, base_rent: 1000 }
   var district = District(rules, List.filled_by(20_000, id => {
     side = i32(id % 2 * 2 - 1)
-    Parcel { at: Point { x: 60 * side, y: 80 * side }, has_water_access: false, building }
+    inland(homes(1, 1000), x: 60 * side, y: 80 * side)
   }))
 
   for _ in 0..20_000 {

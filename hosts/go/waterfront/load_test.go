@@ -109,33 +109,51 @@ func TestARentTooLargeToHoldStopsTheDistrict(t *testing.T) {
 	wantError(t, err, ErrStopped)
 }
 
+// A citySize is a number of parcels, and the number of homes on each.
+type citySize struct{ parcels, units int }
+
+func (s citySize) tenants() int { return s.parcels * s.units }
+
+var manyBuildings, fewTowers = citySize{10_000, 19}, citySize{3, math.MaxUint16}
+
+// fullCity has a household in every home. Their leases end over four quarters, from firstLeaseEnds.
+func fullCity(t *testing.T, size citySize, firstLeaseEnds int) *District {
+	d := newDistrict(t, slices.Repeat([]Parcel{homes(0, uint16(size.units), 1000)}, size.parcels)...)
+	for id := range size.tenants() {
+		tenancy := Tenancy{ParcelID(id / size.units), 1000, uint16(firstLeaseEnds + id%4)}
+		must(d.AddResident(Tenant{Household, 1200}, tenancy))
+	}
+	return d
+}
+
+// condemnedCity is a full city where every parcel has the right of return, and starts clearing in
+// quarter 1. Its leases end in quarters 2 to 5.
+func condemnedCity(t *testing.T, size citySize) *District {
+	d := fullCity(t, size, 2)
+	for parcel := range ParcelID(size.parcels) {
+		wantError(t, d.SetPlan(parcel, Plan{Building: Building{Homes, uint16(size.units), 1500}, Quarters: 6}), nil)
+		wantError(t, d.SetRightOfReturn(parcel), nil)
+	}
+	return d
+}
+
 // The work is counted in tests/cost.tests. This runs the same case at full size, in the built library.
 func TestAPromenadeEmptiesALargeDistrict(t *testing.T) {
-	const parcels, units = 10_000, 19
-	d := newDistrict(t, slices.Repeat([]Parcel{homes(0, units, 1000)}, parcels)...)
-	for id := range parcels * units {
-		must(d.AddResident(Tenant{Household, 1200}, Tenancy{ParcelID(id / units), 1000, uint16(1 + id%4)}))
-	}
+	d, tenants := fullCity(t, manyBuildings, 1), manyBuildings.tenants()
 	wantError(t, d.AddWork(promenade), nil)
 	for range 40 {
 		must(d.Advance())
 	}
-	wantEqual(t, must(d.Summary()), Summary{Quarter: 40, Left: parcels * units, VacantUnits: parcels * units})
-	wantEqual(t, len(must(d.Displacements())), parcels*units)
+	wantEqual(t, must(d.Summary()), Summary{Quarter: 40, Left: tenants, VacantUnits: tenants})
+	wantEqual(t, len(must(d.Displacements())), tenants)
 }
 
 // The work is counted in tests/cost.tests too.
 func TestALargeDistrictIsRebuiltAndEveryoneReturns(t *testing.T) {
-	for _, size := range []struct{ parcels, units int }{{10_000, 19}, {3, math.MaxUint16}} {
-		d := newDistrict(t, slices.Repeat([]Parcel{homes(0, uint16(size.units), 1000)}, size.parcels)...)
-		tenants := size.parcels * size.units
-		for id := range tenants {
-			must(d.AddResident(Tenant{Household, 1200}, Tenancy{ParcelID(id / size.units), 1000, uint16(2 + id%4)}))
-		}
+	for _, size := range []citySize{manyBuildings, fewTowers} {
+		d, tenants := condemnedCity(t, size), size.tenants()
 		for parcel := range ParcelID(size.parcels) {
-			wantError(t, d.SetPlan(parcel, Plan{Building: Building{Homes, uint16(size.units), 1500}, Quarters: 6}), nil)
 			wantError(t, d.SetRiseLimit(parcel, 5), nil)
-			wantError(t, d.SetRightOfReturn(parcel), nil)
 		}
 		for range 10 {
 			must(d.Advance())
@@ -148,16 +166,8 @@ func TestALargeDistrictIsRebuiltAndEveryoneReturns(t *testing.T) {
 
 // The work is counted in tests/cost.tests too.
 func TestEveryPlanInALargeDistrictIsCalledOffAndEveryoneReturns(t *testing.T) {
-	for _, size := range []struct{ parcels, units int }{{10_000, 19}, {3, math.MaxUint16}} {
-		d := newDistrict(t, slices.Repeat([]Parcel{homes(0, uint16(size.units), 1000)}, size.parcels)...)
-		tenants := size.parcels * size.units
-		for id := range tenants {
-			must(d.AddResident(Tenant{Household, 1200}, Tenancy{ParcelID(id / size.units), 1000, uint16(2 + id%4)}))
-		}
-		for parcel := range ParcelID(size.parcels) {
-			wantError(t, d.SetPlan(parcel, Plan{Building: Building{Homes, uint16(size.units), 1500}, Quarters: 6}), nil)
-			wantError(t, d.SetRightOfReturn(parcel), nil)
-		}
+	for _, size := range []citySize{manyBuildings, fewTowers} {
+		d, tenants := condemnedCity(t, size), size.tenants()
 		for range 4 {
 			must(d.Advance())
 		}
