@@ -2,7 +2,8 @@
 
 import ./district/tenants { Move }
 import ./tests/harbor {
-  boatyard, homes, household, inland, lease_of, on_the_water, play_to, promenade, rules, sheds,
+  boatyard, harbor, homes, housed, household, inland, lease_of, left, on_the_water, play_to,
+  promenade, rules, sheds, workshop,
 }
 
 const one_home = homes(1, 1000)
@@ -35,6 +36,25 @@ test "works add up, and one that's overdue opens in the next quarter" {
   expect asking_rents(district) == [1000]
   _ = play_to(edit district, 4)
   expect asking_rents(district) == [1300]
+}
+
+test "each work's lift is rounded by itself, whether few open or many" {
+  (works, lift, appeal, asking_rent) = each<(Int, i16, Int, Int)>(
+    (1, 40, 28, 1280),
+    (10, 4, 20, 1200),
+    (40, 1, 0, 1000),
+    (64, 4, 128, 2280),
+    (65, 4, 130, 2300),
+    (65, -4, -130, 0),
+  )
+
+  var district = harbor([one_home])
+  for _ in 0..works {
+    district.add_work(Work { ..promenade(1, lift), at: Point { x: 60, y: 0 } })
+  }
+
+  _ = play_to(edit district, each(1, 2))
+  expect district.parcels()[0].appeal == appeal and asking_rents(district) == [asking_rent]
 }
 
 test "residents take a unit each, and seekers take none" {
@@ -155,12 +175,25 @@ test "whoever has searched longest goes first" {
   expect district.tenants()[resident] == :searching(2)
 }
 
+test "the order in which seekers were added can decide who leaves" {
+  in_the_dearer_home = Status.housed(Lease { parcel: 1, unit: 0, rent: 2000, ends: 5 })
+  (first_budget, second_budget, second_status) = each<(u32, u32, Status)>(
+    (1000, 3000, in_the_dearer_home),
+    (3000, 1000, left(3, :nothing_affordable(2000))),
+  )
+
+  var district = harbor([one_home, homes(1, 2000)])
+  _ = district.add_seeker(household(first_budget))
+  _ = district.add_seeker(household(second_budget))
+  expect play_to(edit district, 3) == [housed(0, 5), second_status]
+}
+
 test "a boatyard leaves rather than go inland, and a workshop may take the water" {
   var district = District(rules, [on_the_water(sheds(1, 1000)), inland(sheds(1, 1000))])
-  workshop = district.add_seeker(Tenant { kind: :workshop, budget: 1000 })
+  shop = district.add_seeker(workshop(1000))
   yard = district.add_seeker(boatyard(9000))
   _ = play_to(edit district, 2)
-  expect lease_of(district, workshop).parcel == 0 and district.tenants()[yard] == :searching(2)
+  expect lease_of(district, shop).parcel == 0 and district.tenants()[yard] == :searching(2)
   expect district.advance() is Summary { housed: 1, searching: 0, left: 1, vacant_units: 1, .. }
   expect district.tenants()[yard] == :left(Departure { quarter: 3, reason: :nothing_suitable })
 }

@@ -6,7 +6,7 @@ import ../district/tenants { Move, Outcome, Right }
 import ../waterfront { District, ParcelReport, Tenancy }
 import ./harbor {
   boatyard, harbor_with_plan, homes, house, housed, household, lease, left, lofts, play_to,
-  promenade, protected, rents_after, rights, sheds, the_six,
+  promenade, protected, rents_after, rights, sheds, the_six, workshop,
 }
 
 const the_plan = Plan { ..lofts, influence: Influence { lift: 20, reach: 200 } }
@@ -110,6 +110,36 @@ test "the old building keeps its appeal and its protections" {
     expect district.displacements().map(entry => (entry.quarter, entry.cause))
       == [(4, :priced_out(2520))]
   }
+}
+
+test "a rise limit doesn't cover those who were displaced with no right of return" {
+  budget = each(u32(1300), 1500)
+  var district = the_six(lofts, budget: budget)
+  district.add_work(promenade())
+  district.set_rise_limit(0, 5)
+  call_off_after(edit district, 2)
+  if budget == 1300 {
+    expect rents_after(edit district, 4) == List.filled(4, 1050)
+    tenants = district.tenants()
+    expect tenants[1] == left(4, :nothing_affordable(1400)) and tenants[5] == tenants[1]
+  } else {
+    tenants = play_to(edit district, 3)
+    expect tenants[1] == housed(1, 7, rent: 1400) and tenants[5] == housed(5, 7, rent: 1400)
+  }
+}
+
+test "a boatyard that was given no right can lose the shed that's saved" {
+  var district = harbor_with_plan([sheds(2, 1800)], lofts)
+  district.set_right_of_return(0, true)
+  for until in [u16(2), 8] {
+    house(edit district, boatyard(2000), rent: 1800, until: until)
+  }
+
+  seeker = district.add_seeker(workshop(2000))
+  call_off_after(edit district, 2)
+  expect play_to(edit district, 3)[seeker] == housed(0, 7, rent: 1800)
+  expect play_to(edit district, 4)[0] == left(4, :nothing_suitable)
+  expect rights(district) == [:never_given]
 }
 
 // The six, with the right of return and a 5% limit. The promenade has put the asking rent beyond

@@ -28,6 +28,8 @@ pub fn inland(building: Building, x: i32 = 0, y: i32 = 0) -> Parcel {
 
 pub fn household(budget: u32) -> Tenant { Tenant { kind: :household, budget } }
 
+pub fn workshop(budget: u32) -> Tenant { Tenant { kind: :workshop, budget } }
+
 pub fn boatyard(budget: u32) -> Tenant { Tenant { kind: :boatyard, budget } }
 
 pub fn promenade(opens: Int = 1, lift: i16 = 40) -> Work {
@@ -56,10 +58,10 @@ pub fn house(edit district: District, tenant: Tenant, rent: u32, until: u16) {
 
 // Six households fill six homes. If clearing starts in quarter 1, they're displaced in the order
 // 1, 5, 2, 3, 0, 4, from quarter 2 to quarter 5.
-pub fn the_six(proposal: Plan, others: [Building] = []) -> District {
+pub fn the_six(proposal: Plan, others: [Building] = [], budget: u32 = 1300) -> District {
   var district = harbor_with_plan([homes(6, 1000)] + others, proposal)
   for id in 0..6 {
-    house(edit district, household(1300), rent: 1000, until: u16(id % 4 + 1))
+    house(edit district, household(budget), rent: 1000, until: u16(id % 4 + 1))
   }
 
   district

@@ -3,7 +3,9 @@
 import ../district/parcels { Plan }
 import ../district/tenants { Cause, Right, Status }
 import ../waterfront { District }
-import ./harbor { homes, housed, left, plan, play_to, promenade, rights, sheds, stage, the_six }
+import ./harbor {
+  homes, housed, left, lofts, plan, play_to, promenade, protected, rights, sheds, stage, the_six,
+}
 
 const twelve_homes = plan(homes(12, 900), cost: 0, quarters: 2)
 
@@ -56,6 +58,26 @@ test "so does another plan that only just pays, even after one that doesn't" {
   expect play_to(edit district, 7).all(status => status is :searching(_))
   expect play_to(edit district, 8) == all_returned(rent: 1120, ends: 12)
   expect rights(district) == List.filled(6, :used)
+}
+
+test "so does a plan with too few units for the holders, or rents that they can't afford" {
+  var district = protected(the_six(lofts))
+  has_limit = each(true, false)
+  if not has_limit { district.set_rise_limit(0, none) }
+  _ = play_to(edit district, 3)
+  district.call_off_plan(0)
+  district.set_plan(0, plan(homes(2, 4000), cost: 0, quarters: 2))
+  expect stage(district) is :clearing(_)
+
+  tenants = play_to(edit district, 7)
+  if has_limit {
+    gone = left(7, :nothing_suitable)
+    expect tenants == [gone, housed(0, 11, rent: 1050), gone, gone, gone, housed(1, 11, rent: 1050)]
+    expect rights(district) == List.filled(2, Right.used) + List.filled(4, Right.no_unit_left)
+  } else {
+    expect tenants == List.filled(6, left(7, :nothing_affordable(4000)))
+    expect rights(district) == List.filled(6, :too_dear(4000))
+  }
 }
 
 test "a plan that doesn't pay waits, and the holders are offered the old building" {

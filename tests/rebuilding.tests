@@ -5,8 +5,8 @@ import ../district/parcels { Plan }
 import ../district/tenants { Departure, Displacement }
 import ../waterfront { District, ParcelReport, Rules, Tenancy }
 import ./harbor {
-  boatyard, harbor, harbor_with_plan, homes, house, household, inland, lease_of, on_the_water, plan,
-  play_to, promenade, rents_after, rules, sheds, stage,
+  boatyard, harbor, harbor_with_plan, homes, house, housed, household, inland, lease_of, left,
+  on_the_water, plan, play_to, promenade, rents_after, rules, sheds, stage,
 }
 
 // Ten households fill ten homes at 1000, and the promenade is about to lift that to 1400.
@@ -97,6 +97,24 @@ test "a cap that levels both buildings holds back even a free plan, until it's l
   expect parcel_after(edit district, 4).stage is :planned(_)
   district.set_cap(0, none)
   expect parcel_after(edit district, 5).stage is :clearing(_)
+}
+
+// The cap holds the sheds down from 2520, and leaves the homes at 1680.
+test "a cap can make a plan pay, and so put out the tenants that it was to protect" {
+  var district = harbor([sheds(2, 1800)])
+  district.set_plan(0, plan(homes(3, 1200), cost: 50_000, quarters: 6))
+  district.add_work(promenade())
+  for _ in 0..2 { house(edit district, boatyard(3000), rent: 1800, until: 4) }
+
+  var capped = copy district
+  expect play_to(edit district, 4) == [housed(0, 8, rent: 2520), housed(1, 8, rent: 2520)]
+  expect stage(district) is :planned(_)
+
+  capped.set_cap(0, 1800)
+  expect parcel_after(edit capped, 1).stage is :clearing(_)
+  expect play_to(edit capped, 6) == List.filled(2, left(6, :nothing_suitable))
+  expect capped.displacements().map(entry => (entry.quarter, entry.cause))
+    == [(4, :rebuilding), (4, :rebuilding)]
 }
 
 test "leases above the market don't hold back a plan, and they run to their end" {

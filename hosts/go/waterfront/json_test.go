@@ -64,6 +64,24 @@ func TestASavedHistorySaysWhyATenantMoved(t *testing.T) {
 	wantReportsReadBack(t, d)
 }
 
+func TestAnEntryReadsBackFromANamedFieldOfTheCallersOwn(t *testing.T) {
+	d := oneHome(t)
+	wantError(t, d.SetRightOfReturn(0), nil)
+	playTo(d, 6)
+	history := must(d.Displacements())
+	wantEqual(t, save(history), `[{"Tenant":0,"Quarter":2,"Lease":{"Parcel":0,"Unit":0,"Rent":1000,"Ends":2},"Appeal":0,`+
+		`"Cause":{"Name":"rebuilding"},`+
+		`"Outcome":{"Name":"left","Quarter":6,"Reason":"nothing affordable","CheapestRent":1500},`+
+		`"Right":5,"OfferedRent":1500}]`)
+	wantReadBack(t, history)
+
+	type story struct {
+		Name  string
+		Entry Displacement
+	}
+	wantReadBack(t, story{"Wren", history[0]})
+}
+
 func TestTheReportsOfTheSixReadBack(t *testing.T) {
 	for _, plan := range []Plan{
 		twelveHomes,
