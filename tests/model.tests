@@ -23,6 +23,56 @@ type Model {
   history: List<Displacement> = [],
 }
 
+fn Model.new(rules: Rules, parcels: [Parcel]) -> Model {
+  Model {
+    rules,
+    parcels,
+    caps: List.filled(parcels.size, none),
+    limits: List.filled(parcels.size, none),
+    gives_rights: List.filled(parcels.size, false),
+    stages: List.filled(parcels.size, Stage.settled),
+  }
+}
+
+fn Model.add_seeker(edit self, tenant: Tenant) {
+  @tenants.push(tenant)
+  @statuses.push(:searching(0))
+}
+
+fn Model.add_resident(edit self, tenant: Tenant, tenancy: Tenancy) fails Refusal {
+  Tenancy { parcel, rent, quarters_left } = tenancy
+  if not suits(@parcels[parcel], tenant.kind) { fail :unsuitable_parcel }
+  if @history.any(entry => entry.lease.parcel == parcel and @is_due_an_offer(entry)) {
+    fail :held_for_return
+  }
+
+  unit = @free_unit(parcel) else fail :no_vacant_unit
+  @tenants.push(tenant)
+  @statuses.push(:housed(Lease { parcel, unit, rent, ends: @now + quarters_left }))
+}
+
+fn Model.add_work(edit self, work: Work) {
+  @works.push(Work { ..work, opens: max(work.opens, @now + 1) })
+}
+
+fn Model.set_cap(edit self, parcel: Int, cap: u32?) { @caps[parcel] = cap }
+
+fn Model.set_rise_limit(edit self, parcel: Int, limit: u16?) { @limits[parcel] = limit }
+
+fn Model.set_right_of_return(edit self, parcel: Int, is_on: Bool) { @gives_rights[parcel] = is_on }
+
+fn Model.set_plan(edit self, parcel: Int, plan: Plan) fails Refusal {
+  if @stages[parcel] is :clearing(_) | :under_construction(_) { fail :already_rebuilding }
+  has_same_use = plan.building.use == @parcels[parcel].building.use
+  goes_on = @is_awaited(parcel) and @pays(parcel, plan) and has_same_use
+  @stages[parcel] = if goes_on { :clearing(plan) } else { :planned(plan) }
+}
+
+fn Model.call_off_plan(edit self, parcel: Int) fails Refusal {
+  if @stages[parcel] is :under_construction(_) { fail :already_demolished }
+  @stages[parcel] = :settled
+}
+
 fn Model.appeal(self, parcel: Int) -> Int {
   place = @parcels[parcel].at
   @works.filter(work => work.opens <= @now).sum(work => {
@@ -188,12 +238,6 @@ fn Model.pays(self, parcel: Int, plan: Plan) -> Bool {
   gain > 0 and 400 * gain >= Int(plan.cost) * @rules.required_return
 }
 
-fn Model.set_plan(edit self, parcel: Int, plan: Plan) {
-  has_same_use = plan.building.use == @parcels[parcel].building.use
-  goes_on = @is_awaited(parcel) and @pays(parcel, plan) and has_same_use
-  @stages[parcel] = if goes_on { :clearing(plan) } else { :planned(plan) }
-}
-
 fn Model.rebuild(edit self, parcel: Int) {
   if @stages[parcel] is :planned(plan) and @pays(parcel, plan) { @stages[parcel] = :clearing(plan) }
 
@@ -218,6 +262,74 @@ fn Model.report(self, parcel: Int) -> ParcelReport {
     rise_limit: @limits[parcel],
     has_right_of_return: @gives_rights[parcel],
   }
+}
+
+fn Model.summary(self) -> Summary {
+  Summary {
+    quarter: @now,
+    housed: @statuses.count(status => status is :housed(_)),
+    searching: @statuses.count(status => status is :searching(_)),
+    left: @statuses.count(status => status is :left(_)),
+    vacant_units: List.filled_by(@parcels.size, id => @units(id) - @leases(id).size).sum(),
+  }
+}
+
+// A district and its model. Each of these methods makes one call on both, and expects the same
+// answer or the same refusal.
+type Twins { district: District, model: Model }
+
+fn Twins.add_seeker(edit self, tenant: Tenant) {
+  expect @district.add_seeker(tenant) == @model.statuses.size
+  @model.add_seeker(tenant)
+}
+
+fn Twins.add_resident(edit self, tenant: Tenant, tenancy: Tenancy) {
+  refusal = refusal_of(() => {
+    id = @district.add_resident(tenant, tenancy)
+    expect id == @model.statuses.size
+  })
+
+  expect refusal == refusal_of(() => @model.add_resident(tenant, tenancy))
+}
+
+fn Twins.add_work(edit self, work: Work) {
+  @district.add_work(work)
+  @model.add_work(work)
+}
+
+fn Twins.set_cap(edit self, parcel: Int, cap: u32?) {
+  @district.set_cap(parcel, cap)
+  @model.set_cap(parcel, cap)
+}
+
+fn Twins.set_rise_limit(edit self, parcel: Int, limit: u16?) {
+  @district.set_rise_limit(parcel, limit)
+  @model.set_rise_limit(parcel, limit)
+}
+
+fn Twins.set_right_of_return(edit self, parcel: Int, is_on: Bool) {
+  @district.set_right_of_return(parcel, is_on)
+  @model.set_right_of_return(parcel, is_on)
+}
+
+fn Twins.set_plan(edit self, parcel: Int, plan: Plan) {
+  refusal = refusal_of(() => @district.set_plan(parcel, plan))
+  expect refusal == refusal_of(() => @model.set_plan(parcel, plan))
+}
+
+fn Twins.call_off_plan(edit self, parcel: Int) {
+  refusal = refusal_of(() => @district.call_off_plan(parcel))
+  expect refusal == refusal_of(() => @model.call_off_plan(parcel))
+}
+
+fn Twins.advance(edit self) {
+  @model.advance()
+  expect @district.advance() == @model.summary()
+}
+
+fn refusal_of(call: fn() fails Refusal) -> Refusal? {
+  call() catch refusal { return refusal }
+  none
 }
 
 // The values are few and round, so that ties and exact fits are common.
@@ -249,136 +361,67 @@ fn any_plan(edit rng: random.Rng) -> Plan {
   }
 }
 
-// Makes one call on both, with arguments that the district has to accept unless the model refuses.
-fn take_any_step(
-  edit district: District,
-  edit model: Model,
-  calls_off: Bool,
-  edit rng: random.Rng,
-) {
-  parcel = rng.below(model.parcels.size)
-  tenant = Tenant { kind: Kind.all[rng.below(3)], budget: any_money(edit rng) }
+fn any_tenant(edit rng: random.Rng, kinds: [Kind]) -> Tenant {
+  Tenant { kind: kinds[rng.below(kinds.size)], budget: any_money(edit rng) }
+}
+
+fn any_tenancy(edit rng: random.Rng, parcel: Int, shortest: Int) -> Tenancy {
+  Tenancy { parcel, rent: any_money(edit rng), quarters_left: u16(rng.between(shortest, 4)) }
+}
+
+fn any_work(edit rng: random.Rng, now: Int) -> Work {
+  opens = now + rng.between(-1, 3)
+  Work { at: any_point(edit rng), influence: any_influence(edit rng), opens }
+}
+
+fn any_cap(edit rng: random.Rng) -> u32? {
+  if rng.chance(0.5) { any_money(edit rng) } else { none }
+}
+
+fn any_rise_limit(edit rng: random.Rng) -> u16? {
+  if rng.chance(0.75) { [u16(0), 3, 50, 100, 65535][rng.below(5)] } else { none }
+}
+
+fn take_any_step(edit twins: Twins, calls_off: Bool, edit rng: random.Rng) {
+  parcel = rng.below(twins.model.parcels.size)
+  tenant = any_tenant(edit rng, Kind.all)
   match rng.below(if calls_off { 16 } else { 14 }) {
-    0 | 1 => {
-      expect district.add_seeker(tenant) == model.tenants.size
-      model.tenants.push(tenant)
-      model.statuses.push(:searching(0))
-    }
-    2..=4 => {
-      tenancy = Tenancy { parcel, rent: any_money(edit rng), quarters_left: u16(rng.between(1, 4)) }
-      if not suits(model.parcels[parcel], tenant.kind) {
-        expect district.add_resident(tenant, tenancy) fails :unsuitable_parcel
-      } else if model.history.any(
-        entry => entry.lease.parcel == parcel and model.is_due_an_offer(entry)
-      ) {
-        expect district.add_resident(tenant, tenancy) fails :held_for_return
-      } else if model.free_unit(parcel) is some(unit) {
-        expect district.add_resident(tenant, tenancy) == model.tenants.size
-        ends = model.now + tenancy.quarters_left
-        model.tenants.push(tenant)
-        model.statuses.push(:housed(Lease { parcel, unit, rent: tenancy.rent, ends }))
-      } else {
-        expect district.add_resident(tenant, tenancy) fails :no_vacant_unit
-      }
-    }
-    5 => {
-      opens = model.now + rng.between(-1, 3)
-      work = Work { at: any_point(edit rng), influence: any_influence(edit rng), opens }
-      district.add_work(work)
-      model.works.push(Work { ..work, opens: max(opens, model.now + 1) })
-    }
-    6 => {
-      cap: u32? = if rng.chance(0.5) { any_money(edit rng) } else { none }
-      district.set_cap(parcel, cap)
-      model.caps[parcel] = cap
-    }
-    7 => {
-      plan = any_plan(edit rng)
-      if model.stages[parcel] is :settled | :planned(_) {
-        district.set_plan(parcel, plan)
-        model.set_plan(parcel, plan)
-      } else {
-        expect district.set_plan(parcel, plan) fails :already_rebuilding
-      }
-    }
-    8 => {
-      limit: u16? = if rng.chance(0.75) { [u16(0), 3, 50, 100, 65535][rng.below(5)] } else { none }
-      district.set_rise_limit(parcel, limit)
-      model.limits[parcel] = limit
-    }
-    9 => {
-      is_on = rng.chance(0.75)
-      district.set_right_of_return(parcel, is_on)
-      model.gives_rights[parcel] = is_on
-    }
-    14 | 15 => if model.stages[parcel] is :under_construction(_) {
-      expect district.call_off_plan(parcel) fails :already_demolished
-    } else {
-      district.call_off_plan(parcel)
-      model.stages[parcel] = :settled
+    0 | 1 => twins.add_seeker(tenant)
+    2..=4 => twins.add_resident(tenant, any_tenancy(edit rng, parcel, shortest: 1))
+    5 => twins.add_work(any_work(edit rng, twins.model.now))
+    6 => twins.set_cap(parcel, any_cap(edit rng))
+    7 => twins.set_plan(parcel, any_plan(edit rng))
+    8 => twins.set_rise_limit(parcel, any_rise_limit(edit rng))
+    9 => twins.set_right_of_return(parcel, rng.chance(0.75))
+    14 | 15 => {
+      twins.call_off_plan(parcel)
 
       // Another plan would seldom be drawn for this parcel before the offers are made.
-      if model.is_awaited(parcel) and rng.chance(0.5) {
-        plan = any_plan(edit rng)
-        district.set_plan(parcel, plan)
-        model.set_plan(parcel, plan)
-      }
+      has_offers_due = twins.model.stages[parcel] is :settled and twins.model.is_awaited(parcel)
+      if has_offers_due and rng.chance(0.5) { twins.set_plan(parcel, any_plan(edit rng)) }
     }
-    else => {
-      model.advance()
-      expect district.advance() == Summary {
-        quarter: model.now,
-        housed: model.statuses.count(status => status is :housed(_)),
-        searching: model.statuses.count(status => status is :searching(_)),
-        left: model.statuses.count(status => status is :left(_)),
-        vacant_units: List
-          .filled_by(model.parcels.size, id => model.units(id) - model.leases(id).size)
-          .sum(),
-      }
-    }
+    else => twins.advance()
   }
 }
 
 // Fills a parcel with tenants, and gives it the right of return and a plan that's likely to pay.
-fn prepare_rebuilding(
-  edit district: District,
-  edit model: Model,
-  parcel: Int,
-  edit rng: random.Rng,
-) {
-  kinds = Kind.all.filter(kind => suits(model.parcels[parcel], kind))
-  for unit in 0..model.units(parcel) {
-    tenant = Tenant { kind: kinds[rng.below(kinds.size)], budget: any_money(edit rng) }
-    tenancy = Tenancy { parcel, rent: any_money(edit rng), quarters_left: u16(rng.between(2, 4)) }
-    _ = district.add_resident(tenant, tenancy)
-    model.tenants.push(tenant)
-    model.statuses.push(:housed(Lease {
-      parcel,
-      unit,
-      rent: tenancy.rent,
-      ends: tenancy.quarters_left,
-    }))
+fn prepare_rebuilding(edit twins: Twins, parcel: Int, edit rng: random.Rng) {
+  standing = twins.model.parcels[parcel].building
+  kinds = Kind.all.filter(kind => suits(twins.model.parcels[parcel], kind))
+  for _ in 0..standing.units {
+    tenant = any_tenant(edit rng, kinds)
+    twins.add_resident(tenant, any_tenancy(edit rng, parcel, shortest: 2))
   }
 
-  building = Building {
-    ..model.parcels[parcel].building,
-    units: u16(rng.between(1, 3)),
-    base_rent: 500,
-  }
-
-  plan = Plan {
-    building,
+  twins.set_plan(parcel, Plan {
+    building: Building { ..standing, units: u16(rng.between(1, 3)), base_rent: 500 },
     cost: 0,
     quarters: u16(rng.between(1, 3)),
     influence: any_influence(edit rng),
-  }
+  })
 
-  district.set_plan(parcel, plan)
-  district.set_rise_limit(parcel, 3)
-  district.set_right_of_return(parcel, true)
-  model.stages[parcel] = :planned(plan)
-  model.limits[parcel] = 3
-  model.gives_rights[parcel] = true
+  twins.set_rise_limit(parcel, 3)
+  twins.set_right_of_return(parcel, true)
 }
 
 // Calls off and sets again each plan that a holder is waiting for, if it still pays. The model
@@ -413,31 +456,24 @@ fn compare_with_model(
     parcels.push(Parcel { at, has_water_access: rng.chance(0.5), building: any_building(edit rng) })
   }
 
-  var district = District(rules, parcels)
-  var model = Model {
-    rules,
-    parcels,
-    caps: List.filled(parcels.size, none),
-    limits: List.filled(parcels.size, none),
-    gives_rights: List.filled(parcels.size, false),
-    stages: List.filled(parcels.size, Stage.settled),
-  }
-
+  var twins = Twins { district: District(rules, parcels), model: Model(rules, parcels) }
   for parcel in 0..parcels.size {
-    if rng.chance(share_prepared) {
-      prepare_rebuilding(edit district, edit model, parcel, edit rng)
-    }
+    if rng.chance(share_prepared) { prepare_rebuilding(edit twins, parcel, edit rng) }
   }
 
   for _ in 0..100 {
-    take_any_step(edit district, edit model, calls_off, edit rng)
-    if plans_again { plan_again(edit district, model) }
-    expect district.tenants() == model.statuses
-    expect district.displacements() == model.history
-    expect district.parcels() == List.filled_by(parcels.size, parcel => model.report(parcel))
+    take_any_step(edit twins, calls_off, edit rng)
+    if plans_again { plan_again(edit twins.district, twins.model) }
+    expect_same_reports(twins.district, twins.model)
   }
 
-  model.history
+  twins.model.history
+}
+
+fn expect_same_reports(district: District, model: Model) {
+  expect district.tenants() == model.statuses
+  expect district.displacements() == model.history
+  expect district.parcels() == List.filled_by(model.parcels.size, parcel => model.report(parcel))
 }
 
 test "the library agrees with a plain model after every call" (seed: u64) {
