@@ -274,9 +274,13 @@ fn Model.summary(self) -> Summary {
   }
 }
 
-// A district and its model. Each of these methods makes one call on both, and expects the same
-// answer or the same refusal.
+// A district and its model. A method that's named after a call makes it on both, and expects the
+// same answer or the same refusal.
 type Twins { district: District, model: Model }
+
+fn Twins.new(rules: Rules, parcels: [Parcel]) -> Twins {
+  Twins { district: District(rules, parcels), model: Model(rules, parcels) }
+}
 
 fn Twins.add_seeker(edit self, tenant: Tenant) {
   expect @district.add_seeker(tenant) == @model.statuses.size
@@ -325,6 +329,23 @@ fn Twins.call_off_plan(edit self, parcel: Int) {
 fn Twins.advance(edit self) {
   @model.advance()
   expect @district.advance() == @model.summary()
+}
+
+// Calls off and sets again each plan that a holder is waiting for, if it still pays. That should
+// change nothing, so the model isn't told.
+fn Twins.plan_again(edit self) {
+  for parcel, stage in @model.stages {
+    if stage is :clearing(plan) and @model.is_awaited(parcel) and @model.pays(parcel, plan) {
+      @district.call_off_plan(parcel)
+      @district.set_plan(parcel, plan)
+    }
+  }
+}
+
+fn Twins.expect_same_reports(self) {
+  expect @district.tenants() == @model.statuses
+  expect @district.displacements() == @model.history
+  expect @district.parcels() == List.filled_by(@model.parcels.size, parcel => @model.report(parcel))
 }
 
 fn refusal_of(call: fn() fails Refusal) -> Refusal? {
@@ -382,26 +403,61 @@ fn any_rise_limit(edit rng: random.Rng) -> u16? {
   if rng.chance(0.75) { [u16(0), 3, 50, 100, 65535][rng.below(5)] } else { none }
 }
 
-fn take_any_step(edit twins: Twins, calls_off: Bool, edit rng: random.Rng) {
+fn any_twins(edit rng: random.Rng) -> Twins {
+  rules = Rules {
+    lease_quarters: u16(rng.between(1, 4)),
+    patience: u16(rng.below(3)),
+    required_return: u16(rng.below(3) * 10),
+  }
+
+  var parcels = List<Parcel>()
+  for _ in 0..rng.between(1, 6) {
+    at = any_point(edit rng)
+    parcels.push(Parcel { at, has_water_access: rng.chance(0.5), building: any_building(edit rng) })
+  }
+
+  Twins(rules, parcels)
+}
+
+// A call's weight says how often it's drawn, compared with the others.
+table Call            | weight: Size {
+  add_seeker          | 2
+  add_resident        | 3
+  add_work            | 1
+  set_cap             | 1
+  set_plan            | 1
+  set_rise_limit      | 1
+  set_right_of_return | 1
+  advance             | 4
+  call_off_plan       | 2
+}
+
+const all_calls = Call.all.flat_map(call => List.filled(call.weight, call))
+
+// With these, every clearing ends in a new building.
+const all_but_call_offs = all_calls.filter(call => call != :call_off_plan)
+
+fn make_any_call(edit twins: Twins, edit rng: random.Rng, calls: [Call]) {
   parcel = rng.below(twins.model.parcels.size)
   tenant = any_tenant(edit rng, Kind.all)
-  match rng.below(if calls_off { 16 } else { 14 }) {
-    0 | 1 => twins.add_seeker(tenant)
-    2..=4 => twins.add_resident(tenant, any_tenancy(edit rng, parcel, shortest: 1))
-    5 => twins.add_work(any_work(edit rng, twins.model.now))
-    6 => twins.set_cap(parcel, any_cap(edit rng))
-    7 => twins.set_plan(parcel, any_plan(edit rng))
-    8 => twins.set_rise_limit(parcel, any_rise_limit(edit rng))
-    9 => twins.set_right_of_return(parcel, rng.chance(0.75))
-    14 | 15 => {
-      twins.call_off_plan(parcel)
-
-      // Another plan would seldom be drawn for this parcel before the offers are made.
-      has_offers_due = twins.model.stages[parcel] is :settled and twins.model.is_awaited(parcel)
-      if has_offers_due and rng.chance(0.5) { twins.set_plan(parcel, any_plan(edit rng)) }
-    }
-    else => twins.advance()
+  match calls[rng.below(calls.size)] {
+    :add_seeker => twins.add_seeker(tenant)
+    :add_resident => twins.add_resident(tenant, any_tenancy(edit rng, parcel, shortest: 1))
+    :add_work => twins.add_work(any_work(edit rng, twins.model.now))
+    :set_cap => twins.set_cap(parcel, any_cap(edit rng))
+    :set_plan => twins.set_plan(parcel, any_plan(edit rng))
+    :set_rise_limit => twins.set_rise_limit(parcel, any_rise_limit(edit rng))
+    :set_right_of_return => twins.set_right_of_return(parcel, rng.chance(0.75))
+    :advance => twins.advance()
+    :call_off_plan => call_off_and_maybe_plan(edit twins, parcel, edit rng)
   }
+}
+
+// Another plan would seldom be drawn for the same parcel before its offers are made.
+fn call_off_and_maybe_plan(edit twins: Twins, parcel: Int, edit rng: random.Rng) {
+  twins.call_off_plan(parcel)
+  has_offers_due = twins.model.stages[parcel] is :settled and twins.model.is_awaited(parcel)
+  if has_offers_due and rng.chance(0.5) { twins.set_plan(parcel, any_plan(edit rng)) }
 }
 
 // Fills a parcel with tenants, and gives it the right of return and a plan that's likely to pay.
@@ -424,70 +480,53 @@ fn prepare_rebuilding(edit twins: Twins, parcel: Int, edit rng: random.Rng) {
   twins.set_right_of_return(parcel, true)
 }
 
-// Calls off and sets again each plan that a holder is waiting for, if it still pays. The model
-// isn't told.
-fn plan_again(edit district: District, model: Model) {
-  for parcel, stage in model.stages {
-    if stage is :clearing(plan) and model.is_awaited(parcel) and model.pays(parcel, plan) {
-      district.call_off_plan(parcel)
-      district.set_plan(parcel, plan)
-    }
-  }
-}
-
-// Checks a generated district after every call, and returns its history. Calls alone seldom lead
+// Checks a generated district after every step, and returns its history. Calls alone seldom lead
 // to a contested return, so a share of the parcels can start out ready for one.
 fn compare_with_model(
   seed: u64,
   share_prepared: F64,
-  calls_off: Bool = false,
-  plans_again: Bool = false,
+  step: fn(edit Twins, edit random.Rng) fails Refusal,
 ) -> List<Displacement> {
   var rng = random.new(seed)
-  rules = Rules {
-    lease_quarters: u16(rng.between(1, 4)),
-    patience: u16(rng.below(3)),
-    required_return: u16(rng.below(3) * 10),
-  }
-
-  var parcels = List<Parcel>()
-  for _ in 0..rng.between(1, 6) {
-    at = any_point(edit rng)
-    parcels.push(Parcel { at, has_water_access: rng.chance(0.5), building: any_building(edit rng) })
-  }
-
-  var twins = Twins { district: District(rules, parcels), model: Model(rules, parcels) }
-  for parcel in 0..parcels.size {
+  var twins = any_twins(edit rng)
+  for parcel in 0..twins.model.parcels.size {
     if rng.chance(share_prepared) { prepare_rebuilding(edit twins, parcel, edit rng) }
   }
 
   for _ in 0..100 {
-    take_any_step(edit twins, calls_off, edit rng)
-    if plans_again { plan_again(edit twins.district, twins.model) }
-    expect_same_reports(twins.district, twins.model)
+    step(edit twins, edit rng)
+    twins.expect_same_reports()
   }
 
   twins.model.history
 }
 
-fn expect_same_reports(district: District, model: Model) {
-  expect district.tenants() == model.statuses
-  expect district.displacements() == model.history
-  expect district.parcels() == List.filled_by(model.parcels.size, parcel => model.report(parcel))
+fn keeping_plans(edit twins: Twins, edit rng: random.Rng) {
+  make_any_call(edit twins, edit rng, all_but_call_offs)
+}
+
+fn calling_off_plans(edit twins: Twins, edit rng: random.Rng) {
+  make_any_call(edit twins, edit rng, all_calls)
+}
+
+fn planning_again(edit twins: Twins, edit rng: random.Rng) {
+  keeping_plans(edit twins, edit rng)
+  twins.plan_again()
 }
 
 test "the library agrees with a plain model after every call" (seed: u64) {
-  _ = compare_with_model(seed, share_prepared: 0.0)
+  _ = compare_with_model(seed, share_prepared: 0.0, step: keeping_plans)
 }
 
 test "it agrees when most parcels are being rebuilt with the right of return" (seed: u64) {
-  _ = compare_with_model(seed, share_prepared: 0.8)
+  _ = compare_with_model(seed, share_prepared: 0.8, step: keeping_plans)
 }
 
 test "those districts show everything that can become of a right" {
   var rights = List<Right>()
   for seed in 0..50 {
-    rights.append(compare_with_model(u64(seed), 0.8).map(entry => entry.right))
+    history = compare_with_model(u64(seed), share_prepared: 0.8, step: keeping_plans)
+    rights.append(history.map(entry => entry.right))
   }
 
   expect rights.has(
@@ -497,9 +536,9 @@ test "those districts show everything that can become of a right" {
 }
 
 test "it agrees when plans are called off, with and without holders waiting" (seed: u64) {
-  _ = compare_with_model(seed, share_prepared: each(0.0, 0.8), calls_off: true)
+  _ = compare_with_model(seed, share_prepared: each(0.0, 0.8), step: calling_off_plans)
 }
 
 test "calling off a clearing and setting it again changes no answer for a holder" (seed: u64) {
-  _ = compare_with_model(seed, share_prepared: 0.8, plans_again: true)
+  _ = compare_with_model(seed, share_prepared: 0.8, step: planning_again)
 }
