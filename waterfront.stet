@@ -6,7 +6,7 @@ part promises/reports, promises/rights, promises/seekers, promises/state, promis
 part proofs/matching, proofs/opening, proofs/protections, proofs/reports
 
 import ./district/appeal { Point, Work, lift_from }
-import ./district/lifts { few, total_lifts }
+import ./district/lifts { add_lifts }
 import ./district/parcels { Building, Parcel, ParcelId, Plan, Site, Stage, TenantId, Use }
 import ./district/rent_tree { RentTree }
 import ./district/tenants {

@@ -1,10 +1,12 @@
-// Adds up what many works do for many places. A whole city may be rebuilt in one quarter, so this
-// mustn't try every work on every place.
+// Adds the lifts of the works that open in a quarter to the parcels' appeal.
 
 import ./appeal { Point, Work, lift_from }
+import ./parcels { Site }
 
-// With no more works or places than this, trying each pair is quicker than dividing the map.
-pub const few = 64
+const few_works = 64
+
+// Halving a part of the map saves nothing once it has no more places, or works in reach, than this.
+const small_part = 64
 
 // A rectangle on the map, with its edges.
 data Area { west: i32, east: i32, south: i32, north: i32 }
@@ -15,8 +17,35 @@ spec fn is_inside(place: Point, area: Area) -> Bool {
   area.west <= place.x <= area.east and area.south <= place.y <= area.north
 }
 
+pub fn add_lifts(edit sites: [Site], works: [Work]) {
+  claim has_added_lifts(old sites, sites, works)
+
+  // Most quarters have few openings or none. Trying each on every parcel, in place, then costs less
+  // than copying and dividing the map. But a whole city may be rebuilt in one quarter, and trying
+  // every pair would take minutes.
+  if works.size <= few_works {
+    for at, work in works {
+      invariant has_added_lifts(old sites, sites, works[..at])
+
+      for edit site in sites { site.appeal += work.lift_at(site.at) }
+    }
+  } else {
+    lifts = total_lifts(works, sites.map(site => site.at))
+    for parcel, edit site in sites { site.appeal += lifts[parcel] }
+  }
+}
+
+// Nothing but appeal changes.
+pub spec fn has_added_lifts(before: [Site], after: [Site], works: [Work]) -> Bool {
+  after.size == before.size and every parcel, site in before {
+    appeal = after[parcel].appeal
+    appeal == site.appeal + total_lift(works, site.at)
+      and identical(after[parcel], Site { ..site, appeal })
+  }
+}
+
 // Returns the percentage that the works together add to rents at each place.
-pub fn total_lifts(works: [Work], places: [Point]) -> List<Int> {
+fn total_lifts(works: [Work], places: [Point]) -> List<Int> {
   claim result.size == places.size
   claim every id, place in places { result[id] == works.sum(work => lift_from(work, place)) }
 
@@ -27,11 +56,11 @@ pub fn total_lifts(works: [Work], places: [Point]) -> List<Int> {
 
 // Sets the lifts of the places that have these ids. It halves the area that they cover again and
 // again, and each part keeps only the works that reach it. No map can be halved over 64 times.
-fn set_lifts(edit lifts: List<Int>, ids: [Int], works: [Work], places: [Point]) {
+fn set_lifts(edit lifts: [Int], ids: [Int], works: [Work], places: [Point]) {
   proved require lifts.size == places.size and every id in ids { 0 <= id < places.size }
   claim has_set_lifts(old lifts, lifts, ids, works, places)
 
-  if works.size <= few or ids.is_empty() { return try_each_pair(edit lifts, ids, works, places) }
+  if ids.is_empty() { return }
 
   area = area_around(ids, places)
   near = works.filter(work => may_change(work, area))
@@ -41,7 +70,9 @@ fn set_lifts(edit lifts: List<Int>, ids: [Int], works: [Work], places: [Point]) 
     the_rest_add_nothing(works, area, places[id])
   }
 
-  if ids.size <= few or area.is_one_spot() { return try_each_pair(edit lifts, ids, near, places) }
+  if min(ids.size, near.size) <= small_part or area.is_one_spot() {
+    return try_each_pair(edit lifts, ids, near, places)
+  }
 
   set_lifts(edit lifts, ids.filter(id => area.is_in_first_half(places[id])), near, places)
   set_lifts(edit lifts, ids.filter(id => not area.is_in_first_half(places[id])), near, places)
@@ -59,7 +90,7 @@ spec fn has_set_lifts(
   }
 }
 
-fn try_each_pair(edit lifts: List<Int>, ids: [Int], works: [Work], places: [Point]) {
+fn try_each_pair(edit lifts: [Int], ids: [Int], works: [Work], places: [Point]) {
   proved require lifts.size == places.size and every id in ids { 0 <= id < places.size }
   claim has_set_lifts(old lifts, lifts, ids, works, places)
 

@@ -14,8 +14,8 @@ test "the totals are those of trying every work on every place" (seed: u64) {
   var rng = random.new(seed)
   step = [0, 1, 7, 10_000][rng.below(4)]
   centers = [0, i32.min_value() + 6 * step, i32.max_value() - 6 * step][..rng.between(1, 3)]
-  places = List.filled_by(rng.below(8 * few), _ => any_point(edit rng, step, centers))
-  works = List.filled_by(rng.below(4 * few), _ => Work {
+  places = List.filled_by(rng.below(8 * small_part), _ => any_point(edit rng, step, centers))
+  works = List.filled_by(rng.below(4 * few_works), _ => Work {
     at: any_point(edit rng, step, centers),
     influence: Influence {
       lift: [i16.min_value(), -8, 0, 1, i16.max_value()][rng.below(5)],

@@ -16,20 +16,7 @@ fn District.open_works(edit self) {
   claim @unopened_works == (old @unopened_works).filter(work => work.opens > @quarter)
 
   now = @quarter
-  due = @unopened_works.filter(work => work.opens <= now)
-  if due.size > few {
-    lifts = total_lifts(due, @sites.map(site => site.at))
-    for parcel, edit site in @sites { site.appeal += lifts[parcel] }
-  } else {
-    for at, work in due {
-      invariant every parcel, before in old @sites {
-        @sites[parcel].appeal == before.appeal + due[..at].sum(done => lift_from(done, before.at))
-      }
-
-      for edit site in @sites { site.appeal += work.lift_at(site.at) }
-    }
-  }
-
+  add_lifts(edit @sites, @unopened_works.filter(work => work.opens <= now))
   @unopened_works.retain(work => work.opens > now)
 }
 
