@@ -379,7 +379,7 @@ export fn District.advance(edit self) -> Summary {
   @open_works()
   @renew_leases()
   spec renewed = self
-  @open_buildings()
+  @reopen_and_make_offers()
   spec opened = self
   @match_seekers()
   spec matched = self

@@ -21,7 +21,7 @@ spec fn had_its_offer(
 
 // The offers are part of this step, so that no seeker finds a building that a holder is waiting
 // for.
-fn District.open_buildings(edit self) {
+fn District.reopen_and_make_offers(edit self) {
   claim @records.size == old @records.size and @quarter == old @quarter
   claim has_same_protections(old @sites, @sites)
   claim every parcel, before in old @sites {
@@ -43,7 +43,7 @@ fn District.open_buildings(edit self) {
   claim offers_go_in_turn(old @records, @records, @quarter, old @sites, @sites)
 
   // This saves a pass over the tenants in most quarters.
-  if not @sites.any(site => site.is_ready(@quarter) or site.is_held_for_return()) { return }
+  if not @sites.any(site => site.is_reopening(@quarter)) { return }
 
   holders = @holders_due()
   for parcel in 0..@sites.size { @sites[parcel].finish_if_ready(@quarter) }
@@ -125,7 +125,7 @@ fn District.holders_due(self) -> List<TenantId> {
     invariant every j in 0..holders.size, i in 0..j { holders[i] < holders[j] }
 
     parcel = record.returns_to else continue
-    if @sites[parcel].is_ready(@quarter) or @sites[parcel].is_held_for_return() { holders.push(id) }
+    if @sites[parcel].is_reopening(@quarter) { holders.push(id) }
   }
 
   holders.sorted_by(id => @records[id].last_displacement().quarter)

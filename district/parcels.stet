@@ -104,12 +104,14 @@ pub fn Site.fully_let_rent(self, building: Building) -> i128 {
   i128(@rent_in(building)) * building.units
 }
 
-pub fn Site.is_ready(self, now: Size) -> Bool {
-  @stage is :under_construction(ready) and ready <= now
-}
+fn Site.is_ready(self, now: Size) -> Bool { @stage is :under_construction(ready) and ready <= now }
 
 // Says whether a plan has been called off here, and its holders have yet to have their offers.
 pub fn Site.is_held_for_return(self) -> Bool { @holders > 0 and not @is_rebuilding() }
+
+// Says whether the parcel reopens now, with a new building or with an old one that's held for
+// return. Either way, any holders are due their offers.
+pub fn Site.is_reopening(self, now: Size) -> Bool { @is_ready(now) or @is_held_for_return() }
 
 pub fn Site.finish_if_ready(edit self, now: Size) {
   if @is_ready(now) {
