@@ -3,6 +3,15 @@
 
 part of waterfront
 
+// Each building that's due has opened, and no parcel's terms have changed otherwise.
+spec fn has_reopened(before: [Site], after: [Site], now: Int) -> Bool {
+  has_same_protections(before, after) and every parcel, site in before {
+    after[parcel].appeal == site.appeal
+      and after[parcel].building == site.building
+      and after[parcel].stage == if is_due_to_open(site, now) { :settled } else { site.stage }
+  }
+}
+
 // All that an offer may do to a holder.
 spec fn had_its_offer(
   id: Int,
@@ -23,14 +32,7 @@ spec fn had_its_offer(
 // for.
 fn District.reopen_and_make_offers(edit self) {
   claim @records.size == old @records.size and @quarter == old @quarter
-  claim has_same_protections(old @sites, @sites)
-  claim every parcel, before in old @sites {
-    @sites[parcel].appeal == before.appeal
-      and @sites[parcel].building == before.building
-      and @sites[parcel].stage
-        == if is_due_to_open(before, @quarter) { :settled } else { before.stage }
-  }
-
+  claim has_reopened(old @sites, @sites, @quarter)
   claim every id, before in old @records {
     if is_due_an_offer(before, @quarter, old @sites) {
       had_its_offer(id, before, @records[id], @quarter, @rules, old @sites)
@@ -46,64 +48,14 @@ fn District.reopen_and_make_offers(edit self) {
   if not @sites.any(site => site.is_reopening(@quarter)) { return }
 
   holders = @holders_due()
-  for parcel in 0..@sites.size { @sites[parcel].finish_if_ready(@quarter) }
+  @finish_buildings()
   for turn, id in holders {
-    invariant every other, before in old @records {
-      if holders[..turn].has(other) {
-        had_its_offer(other, before, @records[other], @quarter, @rules, old @sites)
-      } else {
-        identical(@records[other], before)
-      }
-    }
+    invariant has_reopened(old @sites, @sites, @quarter)
+    invariant are_offered_so_far(holders[..turn], old self, self)
 
-    // A later offer changes nothing for those who went before.
-    invariant every done in holders[..turn] {
-      is_offered_in_turn(done, old @records, @records, old @sites, @sites)
-    }
-
-    parcel = @records[id].last_displacement().lease.parcel
-    prove identical(@records[id], (old @records)[id])
-    prove is_due_an_offer(@records[id], @quarter, old @sites)
-
-    // The building is open, so it has all of its units.
-    prove not @sites[parcel].is_rebuilding()
-    prove @sites[parcel].occupants.size == (old @sites)[parcel].building.units
-
-    // Whoever is in the building never lost its unit, or has just returned.
-    prove every occupant in @sites[parcel].occupants {
-      if occupant is some(other) {
-        keeps_its_unit((old @records)[other], @records[other])
-          or (holders[..turn].has(other) and last_right(@records[other]) is :used)
-      }
-    }
-
-    prove every done in holders[..turn] { is_offered_before(done, id, old @records) }
-    spec lost = @records[id].last_displacement().lease
-    prove renewal_in(@sites[parcel], lost.rent) == rent_renewed(lost, old @sites, old @sites)
-    spec records = @records
-    spec sites = @sites
-    offer_return(id, edit @records[id], edit @sites[parcel], @quarter, @rules)
-    prove is_treated_fairly(id, records[id], @records[id], @quarter, old @sites)
-
-    // The proof only just passes without this step, and the one after the loop.
-    prove had_its_offer(id, records[id], @records[id], @quarter, @rules, old @sites)
-    proof an_offer_goes_in_turn(
-      id,
-      parcel,
-      holders[..turn],
-      old @records,
-      old @sites,
-      records,
-      sites,
-      @records,
-      @sites,
-    )
-    proof an_offer_keeps_the_leases(id, parcel, records, sites, @records, @sites)
-  }
-
-  // Every holder that was due an offer has had it.
-  prove every id, before in old @records {
-    holders[..holders.size].has(id) == is_due_an_offer(before, @quarter, old @sites)
+    spec before_offer = self
+    @offer_return(id)
+    proof an_offer_goes_in_turn(id, holders[..turn], old self, before_offer, self)
   }
 }
 
@@ -131,43 +83,32 @@ fn District.holders_due(self) -> List<TenantId> {
   holders.sorted_by(id => @records[id].last_displacement().quarter)
 }
 
+fn District.finish_buildings(edit self) {
+  claim identical(@records, old @records) and @quarter == old @quarter
+  claim has_reopened(old @sites, @sites, @quarter)
+
+  for parcel in 0..@sites.size { @sites[parcel].finish_if_ready(@quarter) }
+}
+
 // Makes a holder its one offer, which ends its right whatever comes of it.
-fn offer_return(id: TenantId, edit holder: Record, edit site: Site, now: Size, rules: Rules) {
-  proved require knows_its_first_vacancy(site) and holder.status is :searching(_)
-  proved require history_is_up_to_date(holder)
-  claim knows_its_first_vacancy(site) and history_is_up_to_date(holder)
-  claim holder.returns_to is none and last_right(holder) is not :held
-  claim if held_right(old holder) is some(loss) {
-    renewal = renewal_in(old site, loss.lease.rent)
-    if holder.status is :housed(lease) {
-      lease.rent == renewal
-    } else {
-      last_right(holder) is :no_unit_left
-        or (last_right(holder) is :too_dear(offered) and offered == renewal)
-    }
-  }
+fn District.offer_return(edit self, id: TenantId) {
+  proved require id < @records.size and is_due_an_offer(@records[id], @quarter, @sites)
+  proved require every site in @sites { not is_due_to_open(site, @quarter) }
+  claim @records.size == old @records.size and @quarter == old @quarter
+  claim has_same_terms(old @sites, @sites)
+  claim had_its_offer(id, (old @records)[id], @records[id], @quarter, @rules, old @sites)
+  claim is_one_offer(id, old self, self)
 
-  claim site.occupants.size == old site.occupants.size and site.holders == old site.holders - 1
-  claim if not site.is_rebuilding() {
-    (last_right(holder) is :no_unit_left) == (old site.first_vacant == site.occupants.size)
-  }
-
-  claim (holder.status is :housed(_)) == (last_right(holder) is :used)
-  claim if holder.status is :housed(lease) {
-    lease.unit < site.occupants.size
-      and lease.unit == old site.first_vacant
-      and site.occupants == (old site.occupants).with_item_at(lease.unit, id)
-  } else {
-    site.occupants == old site.occupants
-  }
-
-  site.holders -= 1
+  edit holder = @records[id]
   lost = holder.last_displacement().lease
+  edit site = @sites[lost.parcel]
+  site.holders -= 1
   unit = site.unit_to_let() else return holder.end_right(:no_unit_left)
   rent = site.renewal_rent(lost.rent)
   if rent > holder.budget { return holder.end_right(:too_dear(rent)) }
 
   site.occupy(unit, id)
   holder.end_right(:used)
-  holder.move_in(Lease { parcel: lost.parcel, unit, rent, ends: now + rules.lease_quarters }, now)
+  ends = @quarter + @rules.lease_quarters
+  holder.move_in(Lease { parcel: lost.parcel, unit, rent, ends }, @quarter)
 }

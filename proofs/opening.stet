@@ -3,86 +3,74 @@
 part of waterfront
 
 // An offer changes one holder, and at most the first vacant unit of its parcel.
-spec fn is_one_offer(
-  id: TenantId,
-  parcel: ParcelId,
-  records: [Record],
-  sites: [Site],
-  new_records: [Record],
-  new_sites: [Site],
-) -> Bool {
-  id < records.size
-    and new_records.size == records.size
-    and parcel < sites.size
-    and new_sites.size == sites.size
-    and records[id].status is :searching(_)
-    and knows_its_first_vacancy(sites[parcel])
-    and every other, record in records { other == id or identical(new_records[other], record) }
-    and every other, site in sites { other == parcel or identical(new_sites[other], site) }
-    and new_sites[parcel].building == sites[parcel].building
-    and if new_records[id].status is :housed(lease) {
+spec fn is_one_offer(id: TenantId, before: District, after: District) -> Bool {
+  if id >= before.records.size or after.records.size != before.records.size { return false }
+  loss = held_right(before.records[id]) else return false
+  parcel = loss.lease.parcel
+  if parcel >= before.sites.size or after.sites.size != before.sites.size { return false }
+
+  holder = after.records[id]
+  site = before.sites[parcel]
+  every other, record in before.records { other == id or identical(after.records[other], record) }
+    and every other, same in before.sites { other == parcel or identical(after.sites[other], same) }
+    and (last_right(holder) is :no_unit_left) == (site.first_vacant == site.occupants.size)
+    and (last_right(holder) is :used) == (holder.status is :housed(_))
+    and if holder.status is :housed(lease) {
       lease.parcel == parcel
-        and lease.unit < sites[parcel].occupants.size
-        and lease.unit == sites[parcel].first_vacant
-        and new_sites[parcel].occupants == sites[parcel].occupants.with_item_at(lease.unit, id)
+        and lease.unit < site.occupants.size
+        and lease.unit == site.first_vacant
+        and after.sites[parcel].occupants == site.occupants.with_item_at(lease.unit, id)
     } else {
-      new_sites[parcel].occupants == sites[parcel].occupants
+      after.sites[parcel].occupants == site.occupants
     }
 }
 
-proof fn an_offer_keeps_the_leases(
-  id: TenantId,
-  parcel: ParcelId,
-  records: [Record],
-  sites: [Site],
-  new_records: [Record],
-  new_sites: [Site],
-) {
-  require is_one_offer(id, parcel, records, sites, new_records, new_sites)
-  require leases_are_honored(records, sites), occupants_have_leases(records, sites)
-
-  claim leases_are_honored(new_records, new_sites)
-  claim occupants_have_leases(new_records, new_sites)
+// `start` is the district before any parcel reopens. By `now`, the holders in `done` have had their
+// offers in turn, and no other tenant has changed.
+spec fn are_offered_so_far(done: [TenantId], start: District, now: District) -> Bool {
+  now.records.size == start.records.size
+    and every id, before in start.records {
+      if done.has(id) {
+        had_its_offer(id, before, now.records[id], start.quarter, start.rules, start.sites)
+      } else {
+        identical(now.records[id], before)
+      }
+    }
+    and every id in done {
+      is_offered_in_turn(id, start.records, now.records, start.sites, now.sites)
+    }
 }
 
 // An offer is made in its turn, and changes nothing for those who went before.
 proof fn an_offer_goes_in_turn(
   id: TenantId,
-  parcel: ParcelId,
   done: [TenantId],
-  start: [Record],
-  start_sites: [Site],
-  records: [Record],
-  sites: [Site],
-  new_records: [Record],
-  new_sites: [Site],
+  start: District,
+  before: District,
+  after: District,
 ) {
-  require is_one_offer(id, parcel, records, sites, new_records, new_sites),
-    start.size == records.size,
-    start_sites.size == sites.size
-  require start[id].status is :searching(_)
-  require held_right(start[id]) is some(loss) and loss.lease.parcel == parcel
-  require sites[parcel].occupants.size == start_sites[parcel].building.units
-  require every occupant in sites[parcel].occupants {
-    if occupant is some(other) {
-      other < records.size
-        and (keeps_its_unit(start[other], records[other])
-          or (is_offered_before(other, id, start) and last_right(records[other]) is :used))
-    }
-  }
+  spec now = start.quarter
 
-  require every other in done {
-    is_offered_before(other, id, start)
-      and is_offered_in_turn(other, start, records, start_sites, sites)
-  }
+  require are_offered_so_far(done, start, before), is_one_offer(id, before, after)
+  require has_reopened(start.sites, before.sites, now)
+  require is_due_an_offer(start.records[id], now, start.sites)
+  require every other in done { is_offered_before(other, id, start.records) }
+  require had_its_offer(id, before.records[id], after.records[id], now, start.rules, before.sites)
 
-  require (last_right(new_records[id]) is :no_unit_left)
-    == (sites[parcel].first_vacant == sites[parcel].occupants.size)
-  require (last_right(new_records[id]) is :used) == (new_records[id].status is :housed(_))
-
-  claim is_offered_in_turn(id, start, new_records, start_sites, new_sites)
+  claim had_its_offer(id, start.records[id], after.records[id], now, start.rules, start.sites)
+  claim is_offered_in_turn(id, start.records, after.records, start.sites, after.sites)
   claim every other in done {
-    is_offered_in_turn(other, start, new_records, start_sites, new_sites)
+    is_offered_in_turn(other, start.records, after.records, start.sites, after.sites)
+  }
+
+  prove identical(before.records[id], start.records[id])
+
+  // Whoever has a unit never lost it, or has just returned.
+  prove every other, record in before.records {
+    if record.status is :housed(_) {
+      keeps_its_unit(start.records[other], record)
+        or (is_offered_before(other, id, start.records) and last_right(record) is :used)
+    }
   }
 }
 
@@ -155,10 +143,4 @@ proof fn offers_show_at_the_end(
       }
     }
   }
-}
-
-// `rent_renewed`, for code that has only the one site.
-spec fn renewal_in(site: Site, rent: Int) -> Int {
-  asked = unit_rent(site.building, site)
-  if site.rise_limit is some(limit) { min(asked, raised_by(rent, limit)) } else { asked }
 }
