@@ -1,9 +1,10 @@
 // Advances a redeveloping harbor district a quarter at a time, and records who has to move and why.
 
 part district/matching, district/opening, district/quarter, district/rebuilding
-part promises/appeal, promises/parcels, promises/planning_again, promises/refusals
-part promises/reports, promises/rights, promises/seekers, promises/state, promises/tenants
+part promises/appeal, promises/rebuilding, promises/refusals, promises/rents, promises/reports
+part promises/rights, promises/sameness, promises/seekers, promises/state, promises/tenants
 part proofs/matching, proofs/opening, proofs/protections, proofs/reports
+part proved
 
 import ./district/appeal { Point, Work, lift_from }
 import ./district/lifts { add_lifts }

@@ -1,7 +1,7 @@
 // What's true of a district between any two calls.
 //
 // The files in this folder hold the terms of the district's claims. They're worded from NOTES.md
-// and README.md, and call none of the rules.
+// and README.md, and call none of the code that they check.
 
 part of waterfront
 

@@ -82,7 +82,7 @@ spec fn is_spared_where_settled(before: Record, after: Record, sites: [Site]) ->
   }
 }
 
-// This and those below compare one tenant at the start and the end of the quarter `now`.
+// Compares one tenant at the start and the end of the quarter `now`.
 spec fn is_renewed_or_told_why(
   before: Record,
   after: Record,

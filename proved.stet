@@ -1,20 +1,11 @@
-// What setting a plan does while a holder of a right of return is waiting for its offer.
+// Claims about several calls in a row.
+//
+// A claim can't make a call that edits a district, so each is a function that makes the real calls
+// and claims that its result is true. Nothing runs it. It's `pub` so that it's proved for every
+// input that meets its requirements, and its result is `ProofOnly` because only a proof can use
+// `identical`.
 
 part of waterfront
-
-// The plan is judged at once, and has to keep the use of the standing building.
-spec fn clearing_goes_on(
-  parcel: Int,
-  plan: Plan,
-  sites: [Site],
-  records: [Record],
-  rules: Rules,
-) -> Bool {
-  0 <= parcel < sites.size
-    and is_awaited(parcel, records)
-    and plan.building.use == sites[parcel].building.use
-    and pays(plan, sites[parcel].building, sites[parcel], rules)
-}
 
 // While a holder waits, calling off a clearing and at once setting the same plan leaves the whole
 // district as it was, so long as that plan still pays. So it can change no later answer.
