@@ -33,41 +33,28 @@ pub type District {
   records: List<Record> = [],
   unopened_works: List<Work> = [],
 }
-  claim @rules.lease_quarters > 0
-  claim leases_are_honored(@records, @sites)
-  claim occupants_have_leases(@records, @sites)
-  claim boatyards_are_on_the_water(@records, @sites)
-  claim tenants_are_in_suitable_buildings(@records, @sites)
-  claim every record in @records { history_is_up_to_date(record) }
-  claim every id, record in @records { history_is_in_order(id, record, @quarter) }
-  claim every record in @records { searches_while_it_holds_a_right(record) }
-  claim every record in @records { knows_its_right(record) }
-  claim every record in @records { can_use_its_building(record, @sites) }
-  claim every parcel, site in @sites { knows_its_holders(parcel, site, @records) }
-  claim every site in @sites { has_its_units(site) }
-  claim every site in @sites { knows_its_first_vacancy(site) }
-  claim every pub method { has_same_map(old @sites, @sites) }
-  claim every pub method { @rules == old @rules }
-  claim every pub method except [advance] { @quarter == old @quarter }
-  claim every pub method except [advance] { (old @records).is_prefix_of(@records) }
-  // The claims on leases only compare tenants who were there before, so no other call may add one.
-  claim every pub method except [add_seeker, add_resident] { @records.size == old @records.size }
-  claim every pub method except [advance] {
-    every parcel, before in old @sites { @sites[parcel].appeal == before.appeal }
-  }
-  claim every pub method except [advance, add_work] { @unopened_works == old @unopened_works }
-  claim every pub method except [advance, set_plan, call_off_plan] {
-    every parcel, before in old @sites { @sites[parcel].stage == before.stage }
-  }
-  claim every pub method except [set_cap] { has_same_caps(old @sites, @sites) }
-  claim every pub method except [set_rise_limit] {
-    every parcel, before in old @sites { @sites[parcel].rise_limit == before.rise_limit }
-  }
-  claim every pub method except [set_right_of_return] {
-    every parcel, before in old @sites {
-      @sites[parcel].has_right_of_return == before.has_right_of_return
+  // The brief's rules.
+  //
+  // Rent changes only at renewal, and never rises beyond its cap. This also covers budgets, and the
+  // entry that each displacement gets.
+  claim every pub method {
+    @records.size >= old @records.size and every id, before in old @records {
+      is_treated_fairly(id, before, @records[id], @quarter, old @sites)
     }
   }
+  // A boatyard is never on a parcel without water access.
+  claim boatyards_are_on_the_water(@records, @sites)
+  // A tenant that isn't searching and hasn't left is in exactly one unit.
+  claim leases_are_honored(@records, @sites)
+  claim occupants_have_leases(@records, @sites)
+
+  // Leases and buildings.
+  claim @rules.lease_quarters > 0
+  claim tenants_are_in_suitable_buildings(@records, @sites)
+  claim every site in @sites { has_its_units(site) }
+
+  // Rebuilding.
+  //
   // `set_plan` judges the plan that it's given, and its own claims say the same of that one.
   claim every pub method except [set_plan] {
     every parcel, before in old @sites {
@@ -95,9 +82,41 @@ pub type District {
       }
     }
   }
-  claim every pub method {
-    @records.size >= old @records.size and every id, before in old @records {
-      is_treated_fairly(id, before, @records[id], @quarter, old @sites)
+
+  // The right of return.
+  claim every record in @records { searches_while_it_holds_a_right(record) }
+  claim every record in @records { can_use_its_building(record, @sites) }
+
+  // The history.
+  claim every record in @records { history_is_up_to_date(record) }
+  claim every id, record in @records { history_is_in_order(id, record, @quarter) }
+
+  // What's cached for speed agrees with what it stands for.
+  claim every record in @records { knows_its_right(record) }
+  claim every parcel, site in @sites { knows_its_holders(parcel, site, @records) }
+  claim every site in @sites { knows_its_first_vacancy(site) }
+
+  // What each call leaves alone.
+  claim every pub method { has_same_map(old @sites, @sites) }
+  claim every pub method { @rules == old @rules }
+  claim every pub method except [advance] { @quarter == old @quarter }
+  claim every pub method except [advance] { (old @records).is_prefix_of(@records) }
+  // The claims on leases only compare tenants who were there before, so no other call may add one.
+  claim every pub method except [add_seeker, add_resident] { @records.size == old @records.size }
+  claim every pub method except [advance] {
+    every parcel, before in old @sites { @sites[parcel].appeal == before.appeal }
+  }
+  claim every pub method except [advance, add_work] { @unopened_works == old @unopened_works }
+  claim every pub method except [advance, set_plan, call_off_plan] {
+    every parcel, before in old @sites { @sites[parcel].stage == before.stage }
+  }
+  claim every pub method except [set_cap] { has_same_caps(old @sites, @sites) }
+  claim every pub method except [set_rise_limit] {
+    every parcel, before in old @sites { @sites[parcel].rise_limit == before.rise_limit }
+  }
+  claim every pub method except [set_right_of_return] {
+    every parcel, before in old @sites {
+      @sites[parcel].has_right_of_return == before.has_right_of_return
     }
   }
 
