@@ -8,6 +8,16 @@ import (
 )
 
 // In JSON, a cause, an outcome or a status is an object with a Name in words, and then its fields.
+// Saved reports hold these words, so they mustn't change.
+const (
+	namePricedOut      = "priced out"
+	nameRebuilding     = "rebuilding"
+	nameStillSearching = "still searching"
+	nameRehoused       = "rehoused"
+	nameHoused         = "housed"
+	nameSearching      = "searching"
+	nameLeft           = "left"
+)
 
 var shortageNames = map[Shortage]string{
 	NothingSuitable:   "nothing suitable",
@@ -16,23 +26,23 @@ var shortageNames = map[Shortage]string{
 
 func (c PricedOut) MarshalJSON() ([]byte, error) {
 	type fields PricedOut // without this method
-	return withName("priced out", fields(c))
+	return withName(namePricedOut, fields(c))
 }
 
-func (Rebuilding) MarshalJSON() ([]byte, error) { return withName("rebuilding", struct{}{}) }
+func (Rebuilding) MarshalJSON() ([]byte, error) { return withName(nameRebuilding, struct{}{}) }
 
-func (StillSearching) MarshalJSON() ([]byte, error) { return withName("still searching", struct{}{}) }
+func (StillSearching) MarshalJSON() ([]byte, error) { return withName(nameStillSearching, struct{}{}) }
 
 func (o Rehoused) MarshalJSON() ([]byte, error) {
 	type fields Rehoused
-	return withName("rehoused", fields(o))
+	return withName(nameRehoused, fields(o))
 }
 
-func (s Housed) MarshalJSON() ([]byte, error) { return withName("housed", s.Lease) }
+func (s Housed) MarshalJSON() ([]byte, error) { return withName(nameHoused, s.Lease) }
 
 func (s Searching) MarshalJSON() ([]byte, error) {
 	type fields Searching
-	return withName("searching", fields(s))
+	return withName(nameSearching, fields(s))
 }
 
 func (s Left) MarshalJSON() ([]byte, error) {
@@ -40,7 +50,7 @@ func (s Left) MarshalJSON() ([]byte, error) {
 	if !ok {
 		return nil, fmt.Errorf("%w: Shortage(%d)", ErrUnknownConstant, s.Reason)
 	}
-	return withName("left", struct {
+	return withName(nameLeft, struct {
 		Quarter      int
 		Reason       string
 		CheapestRent int64
@@ -79,19 +89,19 @@ type housedLease Lease
 func restore[T any](saved savedCase, into *T) error {
 	var value any
 	switch saved.Name {
-	case "priced out":
+	case namePricedOut:
 		value = PricedOut{saved.AskingRent}
-	case "rebuilding":
+	case nameRebuilding:
 		value = Rebuilding{}
-	case "still searching":
+	case nameStillSearching:
 		value = StillSearching{}
-	case "rehoused":
+	case nameRehoused:
 		value = Rehoused{saved.Quarter, saved.Lease}
-	case "housed":
+	case nameHoused:
 		value = Housed{Lease(saved.housedLease)}
-	case "searching":
+	case nameSearching:
 		value = Searching{saved.Quarters}
-	case "left":
+	case nameLeft:
 		reason, err := shortageNamed(saved.Reason)
 		if err != nil {
 			return err
