@@ -29,6 +29,40 @@ type District struct {
 	handle *C.waterfront_District
 }
 
+// Rules are the terms that apply to the whole district.
+type Rules struct {
+	LeaseQuarters  uint16 // how long a new or renewed lease lasts; at least 1
+	Patience       uint16 // how many more quarters a seeker tries after the first, unless it holds a right of return
+	RequiredReturn uint16 // the percentage of its cost that rebuilding must add to a year's rent
+}
+
+func (r Rules) toC() C.waterfront_Rules {
+	return C.waterfront_Rules{
+		lease_quarters:  C.uint16_t(r.LeaseQuarters),
+		patience:        C.uint16_t(r.Patience),
+		required_return: C.uint16_t(r.RequiredReturn),
+	}
+}
+
+// A Summary is the state of the district at the end of a quarter.
+type Summary struct {
+	Quarter     int
+	Housed      int
+	Searching   int
+	Left        int
+	VacantUnits int
+}
+
+func summaryFromC(s *C.waterfront_Summary) Summary {
+	return Summary{
+		Quarter:     int(s.quarter),
+		Housed:      int(s.housed),
+		Searching:   int(s.searching),
+		Left:        int(s.left),
+		VacantUnits: int(s.vacant_units),
+	}
+}
+
 // New makes a district at quarter 0. A parcel's id is its position in parcels.
 func New(rules Rules, parcels []Parcel) (*District, error) {
 	items := make([]C.waterfront_Parcel, len(parcels))
