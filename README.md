@@ -1,9 +1,24 @@
 # Who Stays on the Waterfront
 
-A library, written in Stet and called from Go, that advances a redeveloping harbor district a quarter at a time. You give it parcels, invented tenants, public works, building plans and protections: rent caps, rise limits and a right of return. It gives back occupancy, rents and the history of each displacement. The map and the names stay with you.
+A new promenade may raise rents enough to empty the streets that it was meant to improve. This library lets a city's workshop tool play that out, and see who stays, who has to move and why.
+
+You give it a harbor district's parcels, invented tenants, public works, building plans and rent protections. It advances the district a quarter at a time, and gives back occupancy, rents and the history of each displacement. The map and the names stay with you. The library is written in Stet, and you call it from Go.
+
+## Terms
+- A *parcel* is a piece of land with one building, whose *units* are either homes or workspace.
+- A *tenant* is a household, a workshop or a boatyard. It's a *resident* while it has a lease, and a *seeker* while it's looking for one. It's *displaced* when its lease isn't renewed.
+- A *work* is a public work, such as a promenade. Its *influence* is a *lift*, which is the percentage that it adds to rents on its own spot, and a *reach*, which is the distance at which that has faded to nothing. A parcel's *appeal* is the total of what reaches it.
+- A *plan* is what a parcel's owner would build, if it paid. The finished building has an influence too. While the owner waits for the old building to empty, the parcel is *clearing*. A parcel with no plan is *settled*.
+
+A parcel can have any of three *protections*:
+- A *cap* is one amount, which is the most that any lease there may be signed or renewed for.
+- A *rise limit* is the percentage by which one renewal may raise a rent.
+- The *right of return* gives those who are displaced for rebuilding the first offer of a unit when the parcel reopens. A tenant who has that right is a *holder*.
+
+Money is in whole units of your currency, rents and budgets are for one quarter, and distances are in meters.
 
 ## Try it
-You need Stet, Go 1.23 or later, and a C compiler.
+You need Stet, Go 1.23 or later, and a C compiler. From this folder, these commands build the library, and then run the demo and the Go tests:
 
 ```sh
 stet release waterfront.stet --lib c -o hosts/go/waterfront/lib
@@ -32,7 +47,7 @@ Once the library is built, add it to your module, with the path to this folder i
 go mod edit -require harbor@v0.0.0 -replace harbor=DIR/hosts/go
 ```
 
-You can also vendor it. `go mod vendor` copies the built library too, so your tool then needs neither this folder nor Stet. That copy is for the platform that it was built for.
+This program puts a boatyard in a shed, opens a promenade 50 meters away, and plays a year:
 
 ```go
 package main
@@ -76,6 +91,10 @@ func check(err error) {
 }
 ```
 
+Save it as main.go in your module, and run `go run .`. It prints one line, which says that the boatyard was priced out in quarter 3, by a rent of 2340, and has left the district.
+
+You can also vendor the library. `go mod vendor` copies the built files too, so your tool then needs neither this folder nor Stet. That copy is for the platform that it was built for.
+
 | Call | What it does |
 |-|-|
 | `New`, `Close` | Make a district at quarter 0, and free it. Its parcels are fixed. |
@@ -89,10 +108,41 @@ func check(err error) {
 | `Summary`, `Parcels`, `Tenants` | Return the totals, each parcel's occupancy, rents and protections, and where each tenant is. |
 | `Displacements` | Returns who lost which lease, when, why, what came of it, and what became of any right of return. |
 
-You can make any of them between quarters, and from any goroutine. A parcel's three protections are off at first, can be set in any mix at any stage, and outlast rebuilding. In its report, `IsProtected` is only about the cap.
+You can make any of these calls between quarters, and from any goroutine. A parcel's three protections are off at first, can be set in any mix at any stage, and outlast rebuilding. In its report, `IsProtected` is only about the cap. The rent that you give to `AddResident` is the one that a rise limit starts from.
+
+## How a quarter goes
+Each call of `Advance` takes these five steps. There's no chance in them, so the same calls always give the same district.
+
+1. **Appeal.** Buildings and public works that are due open. Each adds `lift × (reach − distance) / reach` to the appeal of the parcels within its reach, with the distance and the result rounded toward zero. A parcel's *asking rent* is `base rent × (100 + appeal) / 100`, rounded down, but never below 0 or above its cap.
+2. **Renewal.** A lease that ends is renewed at its *renewal rent*. That's the asking rent, or under a rise limit, the lower of that and `old rent × (100 + limit) / 100`, rounded down. If the parcel is being cleared, or that rent is over the tenant's budget, the tenant is displaced and starts searching at once. One that's displaced for rebuilding is given a right of return if that protection is on then, and its kind can use the planned building. Lifting the protection takes away no right.
+3. **Return.** Those who hold a right to a building that has just opened, or whose plan has just been called off, get one offer each, earliest displaced first and then by id. It's the lowest vacant unit, for the usual term, at the renewal rent of the lost lease under today's limit and cap. A holder who can pay takes it, whatever else is to let. If no unit is left, or else the rent is over its budget, the right ends, and the tenant takes its turn in the next step.
+4. **Matching.** Seekers take turns, longest search first and then by id. Each takes the most appealing vacancy that it can use and afford, at the asking rent, with ties going to the cheapest and then by id. Households need homes, workshops need workspace, and boatyards need workspace with water access. A seeker who finds nothing tries for `Patience` more quarters, and then leaves for good. A holder searches like anyone else, and gives up its right if it takes a unit. But it doesn't leave while it holds the right, and its quarters of searching go on counting.
+5. **Rebuilding.** A plan's *gain* is the new building's rent less the standing building's, both fully let, at today's appeal and under today's cap. Each unit's rent is rounded as an asking rent is, and an empty lot earns nothing. If the gain is above zero, and a year of it is at least `RequiredReturn` percent of the cost, the parcel starts clearing: no lease is signed or renewed. Once it's empty, which may be at once, construction starts.
+
+Owners judge plans at asking rents, whatever the rise limit or the rights of return. So an owner may rebuild for a gain that returning tenants won't pay.
+
+Owners don't forecast whether either building would fill. Who is in the building, and what their leases say, plays no part in the gain. So an owner may clear a full building for one that nobody can afford, or keep an empty one that would earn more only if it were let.
+
+These formulas are invented, and haven't been fitted to a real city.
+
+## Before you trust a result
+- **A cap can make a plan pay, and so cause a demolition.** It may hold the old building's rents down by more than the new one's, which raises the gain.
+- **The order in which seekers were added can decide who leaves.** Suppose that two homes of equal appeal are to let at 1000 and 2000, and two seekers have budgets of 1000 and 3000. If you add the poorer first, both are housed. If you add the richer first, it takes the cheap home, and the poorer leaves.
+- **A promenade's lift depends on how finely it's drawn,** since works in a row add up, and each is rounded. At 60 meters, with a reach of 200, one work with a lift of 40 adds 28, ten of 4 add 20, and forty of 1 add nothing. A work with a reach of 0 adds nothing, even on its own spot.
+
+## Calling off a plan
+`CallOffPlan` plays a city that refuses the demolition, or buys the building. A parcel that's planned or being cleared is settled at once. The old building stays, with its appeal and its protections, its leases come up for renewal as usual, and its vacant units are to let again. The plan's influence never arrives. You can set a plan again later, even the same one. Unless a holder is waiting there, it's judged afresh in the next quarter.
+
+The call moves nobody: the history stays as it is, and whoever has left stays gone. It changes nothing on a parcel that has no plan. One that's under construction is refused with `ErrAlreadyDemolished`, and an unknown one with `ErrUnknownParcel`.
+
+Those who hold a right of return there keep it, and are offered the old building in step 3 of the next quarter. Nobody may go before them, so until that quarter is played, `AddResident` is refused there with `ErrHeldForReturn`.
+
+If you set a plan there while a holder is still waiting for that offer, it's judged at once, at today's appeal and cap:
+- If it pays, and its building has the same use as the standing one, the clearing goes on under that plan, and the parcel is reported as clearing at once. Every holder keeps its right and its place in the order, and has its one offer when the new building opens. This is how to swap one plan for another during a clearing.
+- **A right doesn't carry over to a plan that doesn't pay today, or that has another use.** The parcel is planned, and the holders are offered the old building in the next quarter. If that's too dear their rights end, even if clearing starts again in that same quarter.
 
 ## Saving a report
-Every report is saved with `json.Marshal`, and reads back equal. To save and read the history above:
+Every report is saved with `json.Marshal`, and reads back equal. To save and read the history in the program above, import `encoding/json` and `os`, and add this to the end of `main`:
 
 ```go
 text, err := json.Marshal(history)
@@ -119,42 +169,35 @@ Reading one whose name is missing or unknown fails with `ErrUnknownName`. A `Rig
 Go can't read JSON into a plain `[]wf.Status`, so read the statuses through `wf.Statuses`, or give a field of your own that type:
 
 ```go
+tenants, err := district.Tenants()
+check(err)
+text, err = json.Marshal(tenants)
+check(err)
+
 var statuses []wf.Status
 check(json.Unmarshal(text, (*wf.Statuses)(&statuses)))
 ```
 
-## How a quarter goes
-Money is in whole units of your currency, rents and budgets are for one quarter, and distances are in meters. There's no chance in it, so the same calls always give the same district.
+**To save your own fields beside an entry or a status, hold it in a named field,** as in `struct{ Name string; Entry wf.Displacement }`. If you embed a `Displacement`, your fields are silently lost on reading. If you embed a `Housed`, they're lost on saving. A field for one status needs that status's own type, such as `wf.Housed`, to be read back.
 
-1. **Appeal.** Buildings and public works that are due open. Each adds `lift × (reach − distance) / reach` to the appeal of the parcels within its reach, with the distance and the result rounded toward zero. A parcel's *asking rent* is `base rent × (100 + appeal) / 100`, rounded down, but never below 0 or above its cap.
-2. **Renewal.** A lease that ends is renewed at its *renewal rent*. That's the asking rent, or under a rise limit, the lower of that and `old rent × (100 + limit) / 100`, rounded down. If the parcel is being cleared, or that rent is over the tenant's budget, the tenant is displaced and starts searching at once. One that's displaced for rebuilding is given a *right of return* if that protection is on then, and its kind can use the planned building. Lifting the protection takes away no right.
-3. **Return.** Those who hold a right to a building that has just opened, or whose plan has just been called off, get one offer each, earliest displaced first and then by id. It's the lowest vacant unit, for the usual term, at the renewal rent of the lost lease under today's limit and cap. A holder who can pay takes it, whatever else is to let. If no unit is left, or else the rent is over its budget, the right ends, and the tenant takes its turn in the next step.
-4. **Matching.** Seekers take turns, longest search first and then by id. Each takes the most appealing vacancy that it can use and afford, at the asking rent, with ties going to the cheapest and then by id. Households need homes, workshops need workspace, and boatyards need workspace with water access. A seeker who finds nothing tries for `Patience` more quarters, and then leaves for good. A holder searches like anyone else, and gives up its right if it takes a unit. But it doesn't leave while it holds the right, and its quarters of searching go on counting.
-5. **Rebuilding.** A plan's *gain* is the new building's rent less the standing building's, both fully let, at today's appeal and under today's cap. Each unit's rent is rounded as an asking rent is, and an empty lot earns nothing. If the gain is above zero, and a year of it is at least `RequiredReturn` percent of the cost, the parcel starts *clearing*: no lease is signed or renewed. Once it's empty, which may be at once, construction starts.
+## Time and memory
+The time that a quarter takes grows about as fast as the district does, and depends on how many tenants move or search. These are the times that ten years have taken, in cities of 10,000 parcels and 190,000 tenants:
 
-Owners judge plans at asking rents, whatever the rise limit or the rights of return. So an owner may rebuild for a gain that returning tenants won't pay.
+| The city | Seconds |
+|-|-|
+| A promenade prices everyone out. | About 0.3 |
+| Every parcel is cleared and none reopens. Nobody has a right of return, so everyone leaves. | About 0.2 |
+| The same happens with a rise limit and the right of return, so everyone searches to the end. | About 0.6 |
+| Rents and budgets vary, and every parcel is rebuilt, with no protection. | 0.2 to 0.4 |
+| The same happens with a rise limit and the right of return. | 0.3 to 1.4 |
+| Turnover is heavy: leases last one quarter, patience is 40, and appeal swings up and down. | 0.6 to 2.3 |
 
-Owners don't forecast whether either building would fill. Who is in the building, and what their leases say, plays no part in the gain. So an owner may clear a full building for one that nobody can afford, or keep an empty one that would earn more only if it were let.
+When many works or buildings open in one quarter, their time grows with the number of parcels in and around their reach. In a city of 190,000 parcels, opening a building on each, which reaches about 200 of them, takes 0.6 to 1 second. It takes about as long in a city of 10,000 where each reaches all of the others.
 
-These formulas are invented, and haven't been fitted to a real city.
-
-A district of 10,000 parcels and 190,000 tenants plays ten years in under a second, even if a promenade prices them all out. The time grows about as fast as the district does. When many works or buildings open in one quarter, their time grows with the number of parcels in and around their reach. Opening a building on each of 190,000 parcels, where each reaches about 200 of them, takes about a second. If each of 10,000 reaches all of the others, that takes over half a second.
-
-With a rise limit and the right of return on every parcel, it plays about as fast, though there may be more tenants to play. If the whole district is cleared and no building opens, all 190,000 search for the ten years. That takes about 0.6 seconds, against 0.2 if they have no rights and leave.
-
-## Calling off a plan
-`CallOffPlan` plays a city that refuses the demolition, or buys the building. A parcel that's planned or being cleared is settled at once. The old building stays, with its appeal and its protections, its leases come up for renewal as usual, and its vacant units are to let again. The plan's influence never arrives. You can set a plan again later, even the same one. Unless a holder is waiting there, it's judged afresh in the next quarter.
-
-The call moves nobody: the history stays as it is, and whoever has left stays gone. It changes nothing on a parcel that has no plan. One that's under construction is refused with `ErrAlreadyDemolished`, and an unknown one with `ErrUnknownParcel`.
-
-Those who hold a right of return there keep it, and are offered the old building in step 3 of the next quarter. Nobody may go before them, so until that quarter is played, `AddResident` is refused there with `ErrHeldForReturn`.
-
-If you set a plan there while a holder is still waiting for that offer, it's judged at once, at today's appeal and cap:
-- If it pays, and its building has the same use as the standing one, the clearing goes on under that plan, and the parcel is reported as clearing at once. Every holder keeps its right and its place in the order, and has its one offer when the new building opens. This is how to swap one plan for another during a clearing.
-- **A right doesn't carry over to a plan that doesn't pay today, or that has another use.** The parcel is planned, and the holders are offered the old building in the next quarter. If that's too dear their rights end, even if clearing starts again in that same quarter.
+**A process that plays many large cities keeps the memory that they've freed,** which can come to gigabytes. To stop that, set `MALLOC_ARENA_MAX=1` in its environment.
 
 ## What's proved
-These hold of the Stet library, for any calls in any order. The steps are those of "How a quarter goes", and a *holder* is a tenant with a right of return. The claims are in waterfront.stet, and their terms are in promises/.
+These hold of the Stet library, for any calls in any order. The steps are those of "How a quarter goes". The claims are in waterfront.stet and proved.stet, and their terms are in promises/.
 
 **Leases**
 - A tenant keeps its unit and its rent until its lease ends, and no quarter finishes with a renewal overdue.
@@ -205,13 +248,14 @@ These hold of the Stet library, for any calls in any order. The steps are those 
   - `SetPlan`, if the parcel is being cleared or built.
   - `CallOffPlan`, if the parcel is under construction.
 
-## Where the proofs stop
-They're about calls that return. Arithmetic overflow, some indexes and ranges, and three internal assumptions are checked at run time. The only input that's known to fail a check is millions of the strongest works on one spot, which overflow a rent. If a check fails or memory runs out, the call returns `ErrStopped` and that district is closed.
+## What's only tested
+The proofs are about calls that return. Arithmetic overflow, some indexes and ranges, and three internal assumptions are checked at run time. The only input that's known to fail a check is millions of the strongest works on one spot, which overflow a rent. If a check fails or memory runs out, the call returns `ErrStopped` and that district is closed.
 
-These are only tested:
-- That the work of a year grows about as fast as the district, whatever its shape, if it has few works and plans or each reaches few parcels, and that a whole city returns within the same limit on work as it leaves, whether its plans are built or called off.
-- The Go wrapper: its conversions, its refusal of unknown constants, its lock and `Close`, and that every report reads back from JSON.
-- That this page's example builds and runs from a vendored copy alone.
-- The demo, and that a district the size of a city plays to the end.
+Tests, and no proofs, check the following:
+- The work of a year grows about as fast as the district, whatever its shape, if it has few works and plans or each reaches few parcels.
+- A whole city returns within the same limit on work as it leaves, whether its plans are built or called off.
+- The Go wrapper converts values correctly, refuses unknown constants, and can be called and closed from several goroutines at once. Every report reads back from JSON.
+- The program in "Call it from Go" builds from a vendored copy alone, and prints what it says.
+- The demo gives its results, and a district the size of a city plays to the end.
 
 The whole library is also tested against a plain model, on generated districts. The claims and the model both follow this page, so neither says that its formulas are realistic.
